@@ -8,6 +8,8 @@ pub type Role = command | who | what
 
 pub data Token { word: Text, sense: Sense, role: Role }
 
+pub fn says(tokens: [Token], sense: Sense) -> Bool { tokens.any(token => token.sense == sense) }
+
 pub data Parse {
   // Every way to read the wording as a whole sentence. The tests look for one that has two
   // meanings.
