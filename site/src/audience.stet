@@ -1,0 +1,64 @@
+// The signs that an order is for, and how to read them from the words that describe them.
+import ./layout { Color, Ground, Layout }
+import ./parser { Token, says }
+import ./vocabulary { Sense }
+
+pub type Topic = signs | colors | numbers
+
+pub fn Topic.is_raised_by(self, word: Str) -> Bool {
+  senses: List<Sense> = match self {
+    :signs => [:signs, :sign]
+    :colors => [:colors, :red, :blue, :green, :yellow]
+    :numbers => [:numbers, :number, :ordinal]
+  }
+
+  senses.any(sense => sense.has(word))
+}
+
+// A sign's paint and place never change, so `signs` just lists those that are meant, in order. That
+// makes "red signs" and "my neighbors" equal wherever they're the same signs. What a sign mentions
+// changes as it's reworded, so `topic` is kept as a condition.
+pub data Audience { signs: List<Int>, topic: Topic? = none }
+
+pub fn Audience.includes(self, sign: Int, words: [Text]) -> Bool {
+  if not @signs.has(sign) { return false }
+  topic = @topic else return true
+  words.any(word => topic.is_raised_by(word))
+}
+
+// `speaker` is the sign that the sentence is written on.
+pub fn read_audience(sentence: [Token], layout: Layout, speaker: Int) -> Audience {
+  tokens = sentence.filter(token => token.role == :who)
+  gossip_at = tokens.find_where(token => token.sense is :that | :about) else tokens.size
+  group = tokens[..gossip_at]
+  Audience {
+    signs: List
+      .filled_by(layout.posts.size, sign => sign)
+      .filter(sign => { is_meant(group, layout, speaker, sign) }),
+    topic: Topic.all.first_where(
+      topic => tokens[gossip_at..].any(it => topic.is_raised_by(it.word))
+    ),
+  }
+}
+
+fn is_meant(tokens: [Token], layout: Layout, speaker: Int, sign: Int) -> Bool {
+  joint = tokens.find_where(token => token.sense is :plus | :but)
+    else return is_in_group(tokens, layout, speaker, sign)
+
+  in_first = is_in_group(tokens[..joint], layout, speaker, sign)
+  in_second = is_in_group(tokens[joint + 1..], layout, speaker, sign)
+  if tokens[joint].sense == :plus { in_first or in_second } else { in_first and not in_second }
+}
+
+// A group starts as every sign, and each of its words may narrow it.
+fn is_in_group(tokens: [Token], layout: Layout, speaker: Int, sign: Int) -> Bool {
+  post = layout.posts[sign]
+  tokens.all(token => match token.sense {
+    :red | :blue | :green | :yellow => post.color.sense == token.sense
+    :lawn | :pond | :flowers => post.ground.sense == token.sense
+    :neighbors | :nearby | :near => layout.are_neighbors(speaker, sign)
+    :other => sign != speaker
+    :me | :this => sign == speaker or says(tokens, :near)
+    else => true
+  })
+}

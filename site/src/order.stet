@@ -1,0 +1,29 @@
+// What a wording means, or why the inspector can't tell.
+import ./audience { Audience, read_audience }
+import ./ban { Ban, read_ban }
+import ./layout { Layout }
+import ./parser { Token, parse }
+import ./vocabulary { senses_of }
+
+pub data Order { audience: Audience, ban: Ban }
+
+// `at` is the index of the word that's to blame.
+pub type Reading =
+  | understood(Order)
+  | unknown_word(at: Int)
+  | misplaced_word(at: Int)
+  | unfinished
+  | no_such_letter
+
+pub fn read_sign(layout: Layout, sign: Int, words: [Text]) -> Reading {
+  parsed = parse(words)
+  if parsed.sentences.first() is some(sentence) { return interpret(sentence, layout, sign) }
+  if parsed.fitted == words.size { return :unfinished }
+  if senses_of(words[parsed.fitted]).is_empty() { return :unknown_word(parsed.fitted) }
+  :misplaced_word(parsed.fitted)
+}
+
+fn interpret(sentence: [Token], layout: Layout, sign: Int) -> Reading {
+  ban = read_ban(sentence) else return :no_such_letter
+  :understood(Order { audience: read_audience(sentence, layout, sign), ban })
+}

@@ -1,0 +1,124 @@
+import random
+import ./audience { Topic }
+import ./grammar { Phrase }
+import ./layout { Post }
+import ./vocabulary { split_words }
+
+// The sentences below are on sign 1, whose neighbors are 0 and 3.
+const park = Layout {
+  posts: [
+    Post { color: :red, ground: :lawn, column: 0, row: 0 },
+    Post { color: :blue, ground: :pond, column: 2, row: 0 },
+    Post { color: :red, ground: :pond, column: 4, row: 0 },
+    Post { color: :green, ground: :flowers, column: 1, row: 2 },
+    Post { color: :yellow, ground: :lawn, column: 3, row: 2 },
+  ],
+  paths: [(0, 1), (1, 3), (2, 4)],
+}
+
+fn reading(text: Str) -> Reading { read_sign(park, 1, split_words(text)) }
+
+fn audience_of(who: Str) -> Audience {
+  :understood(order) = reading("No E on {who}") else panic("can't read {who}")
+  order.audience
+}
+
+test "each way to name signs finds the right ones" {
+  (who, signs) = each<(Str, List<Int>)>(
+    ("all signs", [0, 1, 2, 3, 4]),
+    ("every other board", [0, 2, 3, 4]),
+    ("me", [1]),
+    ("this sign", [1]),
+    ("ruby plaques", [0, 2]),
+    ("anything painted gold", [4]),
+    ("those in jade", [3]),
+    ("signs in the pond", [1, 2]),
+    ("other signs in the pond", [2]),
+    ("red signs on the grass", [0]),
+    ("green signs on the grass", []),
+    ("my neighbors", [0, 3]),
+    ("adjacent signs", [0, 3]),
+    ("signs near me", [0, 3]),
+    ("anything beside this sign", [0, 3]),
+    ("my red neighbor", [0]),
+    ("my neighbors and me", [0, 1, 3]),
+    ("signs near me and this sign", [0, 1, 3]),
+    ("yellow and blue signs", [1, 4]),
+    ("all but red signs", [1, 3, 4]),
+    ("signs on the lawn except my neighbors", [4]),
+  )
+  expect audience_of(who) == Audience { signs }
+}
+
+test "what a sign mentions is kept apart from what it is" {
+  expect audience_of("red signs that mention colors") == Audience { signs: [0, 2], topic: :colors }
+  expect audience_of("anything about boards").topic == Topic.signs
+  expect audience_of("signs citing figures").topic == Topic.numbers
+}
+
+test "a sign comes under an order about a topic only while it mentions that" {
+  (topic, mentions, silent) = each(
+    ("signs", "No E on every plaque", "No E on my neighbors"),
+    ("colors", "No E on ruby signs", "No E on signs in the roses"),
+    ("colors", "No E on signs about hues", "No E on signs about signs"),
+    ("numbers", "No fifth glyph on me", "No E on me"),
+    ("numbers", "No words over six letters on me", "No long words on me"),
+  )
+  audience = audience_of("signs that mention {topic}")
+  expect audience.includes(0, split_words(mentions))
+  expect not audience.includes(0, split_words(silent))
+}
+
+test "every sentence pattern can give the same order" {
+  text = each(
+    "Red signs, do not show words with E!",
+    "Red signs cannot contain E",
+    "Red signs: shun E",
+    "No E on red signs",
+    "Ban E from red signs",
+    "E is taboo on red signs",
+    "Red signs may only use words without E",
+    "Red signs must use only words without E",
+    "Only words lacking E on red signs",
+  )
+  order = Order { audience: Audience { signs: [0, 2] }, ban: Ban { feature: :has('e') } }
+  expect reading(text) == :understood(order)
+}
+
+test "a wording that can't be read says why" {
+  expect reading("") == :unfinished
+  expect reading("Red signs must not") == :unfinished
+  expect reading("Red signs must kindly avoid E") == :unknown_word(3)
+  expect reading("No words over 6 letters on me") == :unknown_word(3)
+  expect reading("Red signs must use E") == :misplaced_word(4)
+  expect reading("No tenth vowel on me") == :no_such_letter
+}
+
+fn babble(phrase: Phrase, edit dice: random.Rng) -> List<Text> {
+  var words: List<Text> = []
+  patterns = phrase.patterns()
+  for slot in patterns[dice.below(patterns.size)].slots {
+    if slot.is_optional and dice.below(2) == 0 { continue }
+    match slot.choices[dice.below(slot.choices.size)] {
+      :phrase(inner) => words += babble(inner, edit dice)
+      :word(sense) => words.push(sense.members()[dice.below(sense.members().size)])
+    }
+  }
+
+  words
+}
+
+test "whatever the patterns allow is read, and has only one meaning" {
+  set_time_limit(120s)
+  var dice = random.new(1)
+  for _ in 0..3000 {
+    words = babble(:order, edit dice)
+    meant = read_sign(park, 1, words)
+    expect meant is :understood(_) | :no_such_letter
+    for sentence in parse(words).sentences {
+      expect (words, interpret(sentence, park, 1)) == (words, meant)
+    }
+  }
+}
+
+test "any text at all can be read without a panic" (text: Text) { _ = reading(text) }
