@@ -49,10 +49,8 @@ fn break_lines(words: [Text], size: F64) -> List<List<Text>> {
   var lines: List<List<Text>> = []
   var line: List<Text> = []
   for word in words {
-    if not line.is_empty() and line_width(line + [word], size) > board_width - 2.0 * margin {
-      lines.push(replace(edit line, []))
-    }
-
+    room = board_width - 2.0 * margin - line_width(line, size) - size * word_spacing
+    if not line.is_empty() and word_width(word, size) > room { lines.push(replace(edit line, [])) }
     line.push(word)
   }
 

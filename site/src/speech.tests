@@ -1,0 +1,61 @@
+import ./catalog { puzzles }
+import ./draft { examine }
+
+// Sign 1 of Welcome Green bans the letter E on sign 2.
+fn verdict_on(text: Str) -> Text {
+  park = puzzles[0].park
+  verdict_text(examine(park, 0, text), park.orders[0])
+}
+
+test "the inspector says what a wording means, and how that differs" {
+  expect verdict_on("No A on red signs")
+    == "That says “no letter A on sign 2”. The rule has to be “no letter E”."
+  expect verdict_on("No E on all signs")
+    == "That says “no letter E on signs 1, 2 and 3”. It has to be for sign 2."
+  expect verdict_on("No E on red signs about hues")
+    == "That says “no letter E on sign 2, if it mentions colors”. It has to be for sign 2."
+  expect verdict_on("No tiny words on green signs")
+    == "That says “no words under 3 letters on no sign at all”. It has to say “no letter E on sign 2”."
+}
+
+test "the inspector counts words, and not pieces of tape" {
+  expect verdict_on("No letter E on red signs")
+    == "That’s the right order, but 1 word breaks the law."
+  expect verdict_on("E is forbidden on crimson signs")
+    == "That’s the right order, but 2 words break the law."
+  expect verdict_on("No E on red signs").ends_with("Lawful!")
+}
+
+test "the inspector says why a wording can't be read" {
+  expect verdict_on(" ") == "A blank sign gives no order. Go on, write something."
+  expect verdict_on("No E on") == "Yes? Do go on."
+  expect verdict_on("No E please") == "“PLEASE” isn’t in my phrasebook."
+  expect verdict_on("No words over 6 letters") == "Spell your numbers out, please."
+  expect verdict_on("No E red signs") == "I lose the thread at “RED”."
+  expect verdict_on("No sixth vowel on me") == "I know my alphabet, and there’s no such letter."
+}
+
+test "each rule and each offense has its words" {
+  (ban, word, rule, offense) = each<(Ban, Str, Str, Str)>(
+    (Ban { feature: :has('e') }, "the", "no letter E", "has the letter E"),
+    (
+      Ban { feature: :has('o'), is_required: true },
+      "the",
+      "only words with the letter O",
+      "has no O",
+    ),
+    (Ban { feature: :starts_with('t') }, "the", "no words starting with T", "starts with T"),
+    (Ban { feature: :ends_with('e') }, "the", "no words ending in E", "ends in E"),
+    (Ban { feature: :double_letter }, "all", "no double letters", "has a double letter"),
+    (Ban { feature: :longer_than(4) }, "boards", "no words over 4 letters", "has 6 letters"),
+    (
+      Ban { feature: :longer_than(2), is_required: true },
+      "a",
+      "no words under 3 letters",
+      "has only 1 letter",
+    ),
+  )
+  expect rule_text(ban) == rule and offense_text(ban, word) == offense
+}
+
+test "any text at all gets a verdict" (text: Text) { expect not verdict_on(text).is_empty() }
