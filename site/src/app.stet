@@ -1,17 +1,23 @@
-import ./catalog { puzzles }
+import ./desk/desk { Desk }
+import ./game
 import ./scene/scene { Scene }
-import ./visit { Visit }
-
-var selected = 0
 
 view Page() {
+  <header class="masthead"><h1>"The Park of Signs"</h1></header>
   <main>
-    <Scene
-      visit={Visit(puzzles[0].park)}
-      weather={puzzles[0].weather}
-      frame={:wide}
-      selected={@selected}
-      on.select={@selected = value}
-    />
+    <hgroup class="welcome">
+      <h2>{game.puzzle.name}</h2>
+      <p>{game.puzzle.welcome}</p>
+    </hgroup>
+    <div class="picture">
+      <Scene
+        visit={game.visit}
+        weather={game.puzzle.weather}
+        frame={:wide}
+        selected={game.sign}
+        on.select={game.select_sign(value)}
+      />
+    </div>
+    <div class="side"><Desk/></div>
   </main>
 }

@@ -1,4 +1,5 @@
 import test_tabs { css, open_tab }
+import ./helpers { on_board }
 
 with test_tabs
 
@@ -17,4 +18,57 @@ test "the picture shows each sign's paint and ground, and the paths between neig
   first_path = tab.attribute(css(".footpath:has(+ .footpath) .gravel"), "d") else ""
   expect first_path.starts_with("M156.0 500.0C") and first_path.ends_with(" 480.0 236.0")
   expect tab.count(css(".footpath")) == 2
+}
+
+test "the desk says what a sign must say and obey, and cites each violation" {
+  tab = open_tab("/")
+  tab.click("Sign 2")
+  expect tab.texts(css("#desk h2")) == ["2 The red sign in the flowers"]
+  expect tab.texts(css("#order")) == ["no words over 6 letters on signs 1, 2 and 3"]
+  expect tab.texts(css("#duties li"))
+    == ["1 no letter E", "2 no words over 6 letters", "3 no double letters, if it mentions signs"]
+  expect tab.texts(css("#citations li")) == [
+    "PROHIBIT offends sign 2: it has 8 letters.",
+    "LENGTHY offends sign 1: it has the letter E.",
+    "LENGTHY offends sign 2: it has 7 letters.",
+    "EVERY offends sign 1: it has the letter E.",
+  ]
+}
+
+test "a faithful wording goes up as it's typed, and a lawful one is stamped" {
+  tab = open_tab("/")
+  tab.type("Wording", "No letter E on red signs!")
+  expect on_board(tab, 1) == "NO LETTER E ON RED SIGNS"
+  expect tab.texts(css("#sign-1 .taped")) == ["LETTER"]
+  expect tab.count(css(".stamp")) == 0 and not tab.is_visible("Next sign")
+
+  tab.type("Wording", "No E on red signs")
+  expect tab.count(css("#sign-1 .taped")) == 0 and tab.count(css("#sign-1 .stamp")) == 1
+  tab.click("Next sign")
+  expect tab.value("Wording") == "prohibit lengthy words on every sign"
+}
+
+test "a wording that changes the order stays on the desk, even while another sign is looked at" {
+  tab = open_tab("/")
+  tab.type("Wording", "No A on red signs")
+  expect tab.has_text(css("#verdict"), "The rule has to be “no letter E”.")
+  expect on_board(tab, 1) == "ADJACENT SIGNS MUST NEVER USE THE LETTER E"
+
+  tab.click("Sign 3")
+  tab.click("Sign 1")
+  expect tab.value("Wording") == "No A on red signs"
+  tab.click("Back to what’s on the sign")
+  expect tab.value("Wording") == "adjacent signs must never use the letter e"
+}
+
+test "Enter moves on only from a lawful sign, and skips those that are done" {
+  tab = open_tab("/")
+  tab.press_in("Wording", "enter")
+  expect tab.value("Wording") == "adjacent signs must never use the letter e"
+  tab.click("Sign 2")
+  tab.type("Wording", "No big words on any sign")
+  tab.click("Sign 1")
+  tab.type("Wording", "No E on red signs")
+  tab.press_in("Wording", "enter")
+  expect tab.attribute("Sign 3", "aria-pressed") == "true"
 }

@@ -1,0 +1,40 @@
+// What a sign has to say, and what it has to obey while saying it.
+import ../park { Park }
+import ../speech { audience_text, rule_text }
+
+pub view Brief(park: Park, sign: Int) {
+  live post = park.layout.posts[sign]
+  live order = park.orders[sign]
+
+  <h2>
+    <Number park={park} sign={sign}/>
+    " The {@post.color.name} sign {@post.ground.place}"
+  </h2>
+  <dl class="brief">
+    <dt>"Must say"</dt>
+    <dd id="order">
+      <strong>{rule_text(@order.ban)}</strong>
+      " on {audience_text(@order.audience)}"
+    </dd>
+    <dt>"Must obey"</dt>
+    <dd>
+      <ul id="duties">
+        for giver, duty in park.orders key giver {
+          if not duty.audience.signs.has(sign) { continue }
+          <li>
+            <Number park={park} sign={giver}/>
+            <span>
+              " {rule_text(duty.ban)}"
+              if duty.audience.topic is some(topic) { <em>", if it mentions {topic.name}"</em> }
+            </span>
+          </li>
+        }
+      </ul>
+    </dd>
+  </dl>
+}
+
+// A sign's number, in its paint.
+pub view Number(park: Park, sign: Int) {
+  <span class="disc paint-{park.layout.posts[sign].color.name}">"{sign + 1}"</span>
+}

@@ -1,0 +1,42 @@
+// Where the chosen sign is reworded.
+import icons { Icon }
+import ../game
+import ./brief { Brief }
+import ./findings { Findings }
+
+pub view Desk() {
+  live park = game.puzzle.park
+
+  <section id="desk" aria-label="The sign that you’re rewording">
+    <Brief park={@park} sign={game.sign}/>
+    <textarea
+      id="wording"
+      aria-label="Wording"
+      rows="2"
+      maxlength="240"
+      spellcheck="false"
+      autocomplete="off"
+      autocapitalize="off"
+      value={game.text}
+      on.input={game.write(value)}
+      on.keydown.enter.prevent={if game.draft.verdict == :lawful { go_to_next_sign() }}
+    ></textarea>
+    <Findings park={@park} sign={game.sign} draft={game.draft}/>
+    <footer>
+      if not game.draft.is_faithful() {
+        <button class="ghost small" on.click={game.discard_draft()}>
+          <Icon name={icons.undo_2}/>
+          "Back to what’s on the sign"
+        </button>
+      }
+      if game.draft.verdict == :lawful and game.next_sign is not none {
+        <button class="primary" on.click={go_to_next_sign()}>
+          "Next sign"
+          <Icon name={icons.arrow_right}/>
+        </button>
+      }
+    </footer>
+  </section>
+}
+
+fn go_to_next_sign() { game.select_sign(game.next_sign else return) }
