@@ -22,6 +22,9 @@ pub fn write(new_text: Str) {
   @visit.hang(@sign, split_words(new_text))
 }
 
+// The space at the end leaves the field ready for another word.
+pub fn write_words(words: [Text]) { write(words.map(word => "{word} ").join("")) }
+
 pub fn discard_draft() { _ = @drafts.swap_remove(@sign) }
 
 // The next sign after this one that still has tape on it.

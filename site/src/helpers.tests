@@ -4,3 +4,6 @@ import test_tabs { BrowserTab, css }
 pub fn on_board(tab: BrowserTab, number: Int) -> Text {
   tab.texts(css("#sign-{number} .word")).join(" ")
 }
+
+// The words on offer in the desk's tray.
+pub fn tray(tab: BrowserTab) -> Text { tab.texts(css(".offer")).join(" ").lower_ascii() }

@@ -3,6 +3,7 @@ import icons { Icon }
 import ../game
 import ./brief { Brief }
 import ./findings { Findings }
+import ./tiles { Tiles }
 
 pub view Desk() {
   live park = game.puzzle.park
@@ -21,6 +22,7 @@ pub view Desk() {
       on.input={game.write(value)}
       on.keydown.enter.prevent={if game.draft.verdict == :lawful { go_to_next_sign() }}
     ></textarea>
+    <Tiles key={game.sign} park={@park} draft={game.draft} on.change={game.write_words(value)}/>
     <Findings park={@park} sign={game.sign} draft={game.draft}/>
     <footer>
       if not game.draft.is_faithful() {

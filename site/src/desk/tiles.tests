@@ -1,0 +1,59 @@
+import test_tabs { css, open_tab }
+import ../helpers { on_board, tray }
+
+with test_tabs
+
+test "a sign can be made lawful by swapping synonyms" {
+  tab = open_tab("/")
+  tab.click("Change adjacent")
+  expect tray(tab) == "nearby adjoining abutting"
+  tab.click(css(".offer", text: "nearby"))
+  expect tab.is_focused("Change nearby") and tray(tab) == ""
+  tab.click("Change letter")
+  tab.click(css(".offer", text: "glyph"))
+  expect on_board(tab, 1) == "NEARBY SIGNS MUST NEVER USE THE GLYPH E"
+  expect tab.has_text(css("#verdict"), "Lawful!")
+}
+
+test "a taped tile carries the number of each sign that it offends" {
+  tab = open_tab("/")
+  expect tab.texts(css("#tile-0 .disc")) == ["2"]
+  expect tab.texts(css("#tile-6 .disc")) == ["3"]
+  tab.click("Sign 2")
+  expect tab.texts(css("#tile-1 .disc")) == ["1", "2"]
+  expect tab.count(css(".tile.taped")) == 3
+}
+
+test "a whole sentence can be built by pressing what fits" {
+  tab = open_tab("/")
+  tab.type("Wording", "")
+  for word in ["no", "a…z", "e", "on", "red", "signs"] { tab.click(css(".offer", text: word)) }
+  expect on_board(tab, 1) == "NO E ON RED SIGNS"
+}
+
+test "a word can be removed, and one that's needed can be put back" {
+  tab = open_tab("/")
+  tab.click("Change letter")
+  tab.click("Remove")
+  expect on_board(tab, 1) == "ADJACENT SIGNS MUST NEVER USE THE E"
+  tab.click("Change use")
+  tab.click("Remove")
+  expect tab.texts(css(".puzzling .text")).map(word => word.lower_ascii()) == ["the"]
+  expect tray(tab) == "use"
+  tab.click(css(".offer", text: "use"))
+  expect tab.value("Wording") == "adjacent signs must never use the e "
+}
+
+test "the synonyms close on a second press, on Escape, on typing and on changing signs" {
+  tab = open_tab("/")
+  tab.click("Change e")
+  expect tray(tab).starts_with("a b c d f")
+  match each(0..4) {
+    0 => tab.click("Change e")
+    1 => tab.press("escape")
+    2 => tab.type("Wording", "No E on red signs")
+    else => tab.click("Sign 2")
+  }
+
+  expect tray(tab) == ""
+}

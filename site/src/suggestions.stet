@@ -1,0 +1,59 @@
+// Words to offer the player, so that nobody has to learn the vocabulary by heart. Nothing here
+// knows the park's orders, since finding the lawful word is the puzzle.
+import ./parser { parse }
+import ./vocabulary { Sense, senses_of }
+
+// The other words in the same row of the vocabulary as the word at `at`.
+pub fn alternatives(words: [Text], at: Int) -> List<Text> {
+  word = words[at]
+  senses = match parse(words).sentences.first() {
+    some(sentence) => List.filled(1, sentence[at].sense)
+    none => senses_of(word)
+  }
+
+  without_repeats(senses.flat_map(sense => sense.members()).filter(other => other != word))
+}
+
+// One offer stands for a whole series, by its first word and its last, as in "a" and "z".
+pub data Offer { key word: Text, series_end: Text? = none }
+
+// Words that would fit at index `at`, either in place of the word that's there or in front of it.
+pub data Continuation { at: Int, replaces: Bool, offers: List<Offer> }
+
+pub fn continuation(words: [Text]) -> Continuation {
+  parsed = parse(words)
+  at = parsed.fitted
+  heads = parsed.expected.map(offer_for)
+  stray = words.get(at) else return Continuation { at, replaces: false, offers: heads }
+
+  completions =
+    parsed.expected.flat_map(sense => sense.members()).filter(word => word.starts_with(stray))
+  if completions.is_empty() {
+    return Continuation { at, replaces: senses_of(stray).is_empty(), offers: heads }
+  }
+
+  Continuation {
+    at,
+    replaces: true,
+    offers: without_repeats(completions).map(word => Offer { word }),
+  }
+}
+
+pub fn Continuation.apply(self, words: [Text], word: Text) -> List<Text> {
+  rest = if @replaces { @at + 1 } else { @at }
+  words[..@at] + [word] + words[rest..]
+}
+
+fn offer_for(sense: Sense) -> Offer {
+  members = sense.members()
+  Offer { word: members[0], series_end: if sense.shelf == :series { members.last() } else { none } }
+}
+
+fn without_repeats(words: [Text]) -> List<Text> {
+  var kept: List<Text> = []
+  for word in words {
+    if not kept.has(word) { kept.push(word) }
+  }
+
+  kept
+}

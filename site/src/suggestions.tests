@@ -1,0 +1,49 @@
+import ./vocabulary { split_words }
+
+fn offered(text: Str) -> Text {
+  continuation(split_words(text)).offers.map(offer => offer.word).join(" ")
+}
+
+fn accept(text: Str, word: Str) -> Text {
+  words = split_words(text)
+  continuation(words).apply(words, word).join(" ")
+}
+
+test "synonyms follow the sense that a word has in its sentence" {
+  expect alternatives(split_words("No letter past D on me"), 2) == ["after", "following"]
+  expect alternatives(split_words("No words past six letters on me"), 2)
+    == ["over", "above", "beyond", "exceeding"]
+  expect alternatives(split_words("No E on me"), 0).is_empty()
+}
+
+test "outside a sentence, a word has the synonyms of all its senses" {
+  expect alternatives(split_words("any"), 0) == ["all", "each", "every"]
+  expect alternatives(split_words("xyzzy"), 0).is_empty()
+}
+
+test "an unfinished sentence is offered one word from each row that fits" {
+  expect offered("Red signs must") == "not use avoid only"
+  expect accept("Red signs must", "avoid") == "red signs must avoid"
+  expect continuation(split_words("No words over")).offers
+    == [Offer { word: "one", series_end: "ten" }]
+}
+
+test "a half-typed word is completed" {
+  expect offered("No E on red pla") == "placards plaques"
+  expect accept("No E on red pla", "plaques") == "no e on red plaques"
+}
+
+test "an unknown word is replaced, and a misplaced one is kept" {
+  expect accept("Red signs must eschew E", "avoid") == "red signs must avoid e"
+  expect accept("No E red signs", "on") == "no e on red signs"
+}
+
+test "taking offers one after another never leads to a word that doesn't fit" (picks: List<u8>) {
+  var words: List<Text> = []
+  for pick in picks {
+    next = continuation(words)
+    if next.offers.is_empty() { break }
+    words = next.apply(words, next.offers[Int(pick) % next.offers.size].word)
+    expect parse(words).fitted == words.size
+  }
+}
