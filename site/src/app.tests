@@ -5,10 +5,10 @@ with test_tabs
 
 test "the first park shows its signs, with tape on the words that break an order" {
   tab = open_tab("/")
-  expect tab.texts(css("#sign-2 .word")).join(" ") == "PROHIBIT LENGTHY WORDS ON EVERY SIGN"
-  expect tab.texts(css("#sign-1 .taped")) == ["ADJACENT", "LETTER"]
-  expect tab.texts(css("#sign-2 .taped")) == ["PROHIBIT", "LENGTHY", "EVERY"]
-  expect tab.texts(css("#sign-3 .taped")) == ["PLACARDS", "MENTION", "LETTERS"]
+  expect tab.texts(css("#writing-2 .word")).join(" ") == "PROHIBIT LENGTHY WORDS ON EVERY SIGN"
+  expect tab.texts(css("#writing-1 .taped")) == ["ADJACENT", "LETTER"]
+  expect tab.texts(css("#writing-2 .taped")) == ["PROHIBIT", "LENGTHY", "EVERY"]
+  expect tab.texts(css("#writing-3 .taped")) == ["PLACARDS", "MENTION", "LETTERS"]
 }
 
 test "the picture shows each sign's paint and ground, and the paths between neighbors" {
@@ -39,11 +39,11 @@ test "a faithful wording goes up as it's typed, and a lawful one is stamped" {
   tab = open_tab("/")
   tab.type("Wording", "No letter E on red signs!")
   expect on_board(tab, 1) == "NO LETTER E ON RED SIGNS"
-  expect tab.texts(css("#sign-1 .taped")) == ["LETTER"]
+  expect tab.texts(css("#writing-1 .taped")) == ["LETTER"]
   expect tab.count(css(".stamp")) == 0 and not tab.is_visible("Next sign")
 
   tab.type("Wording", "No E on red signs")
-  expect tab.count(css("#sign-1 .taped")) == 0 and tab.count(css("#sign-1 .stamp")) == 1
+  expect tab.count(css("#writing-1 .taped")) == 0 and tab.count(css("#writing-1 .stamp")) == 1
   tab.click("Next sign")
   expect tab.value("Wording") == "prohibit lengthy words on every sign"
 }

@@ -1,3 +1,4 @@
+.speech { display: flex; align-items: center; gap: 0.7rem }
 #verdict { margin: 0; font: italic 1.08rem/1.3 var(--font-heading) }
 #verdict.lawful { color: var(--lawful); font-weight: 700 }
 

@@ -1,12 +1,16 @@
 // The inspector's verdict on a draft, and a citation for each piece of tape.
-import ../draft { Draft }
+import ../draft { Draft, Verdict }
 import ../park { Park }
+import ../scene/inspector { Mood, Portrait }
 import ../speech { offense_text, verdict_text }
 
 pub view Findings(park: Park, sign: Int, draft: Draft) {
-  <p id="verdict" role="status" class.lawful={draft.verdict == :lawful}>
-    {verdict_text(draft, park.orders[sign])}
-  </p>
+  <div class="speech">
+    <Portrait mood={mood_for(draft.verdict)}/>
+    <p id="verdict" role="status" class.lawful={draft.verdict == :lawful}>
+      {verdict_text(draft, park.orders[sign])}
+    </p>
+  </div>
   if not draft.violations.is_empty() {
     <ul id="citations" aria-label="Violations">
       for violation in draft.violations key (violation.at, violation.offended) {
@@ -19,4 +23,10 @@ pub view Findings(park: Park, sign: Int, draft: Draft) {
       }
     </ul>
   }
+}
+
+table mood_for(verdict: Verdict) -> Mood {
+  :lawful        => :pleased
+  :unreadable(_) => :puzzled
+  else           => :stern
 }

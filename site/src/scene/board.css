@@ -1,4 +1,6 @@
-.board { cursor: pointer; outline: none; font-family: Helvetica, Arial, sans-serif; font-weight: 700 }
+.board, .writing { font-family: Helvetica, Arial, sans-serif; font-weight: 700 }
+.board { cursor: pointer; outline: none }
+.writing { pointer-events: none }
 .leg { fill: #6d4a2c }
 .frame { fill: var(--paint) }
 .edge { fill: color-mix(in srgb, var(--paint) 60%, black) }
@@ -11,11 +13,11 @@
 
 .number-disc { fill: #fffaeb; stroke: var(--paint); stroke-width: 4 }
 .sign-number { fill: #24211c; font-size: 20px; text-anchor: middle }
-.paint-name { fill: var(--on-paint); font-size: 13px; letter-spacing: 0.16em; text-transform: uppercase }
+.paint-name { fill: var(--on-paint); stroke: var(--paint); stroke-width: 5; stroke-linejoin: round; paint-order: stroke; font-size: 13px; letter-spacing: 0.16em; text-transform: uppercase }
 
-.word text { fill: #24211c; transition: fill 0.2s }
-.word.taped text { fill: #fff }
-.tape { fill: var(--tape); opacity: 0; transform: translateY(46px) rotate(14deg); transition: opacity 0.6s, transform 0.6s ease-in; pointer-events: none }
+.word text { fill: #24211c; stroke: #fffaeb; stroke-width: 4; stroke-linejoin: round; paint-order: stroke }
+.word.taped text { fill: #fff; stroke: none }
+.tape { fill: var(--tape); opacity: 0; transform: translateY(46px) rotate(14deg); transition: opacity 0.6s, transform 0.6s ease-in }
 .taped .tape { opacity: 1; transform: none; transition-duration: 0.15s, 0s }
 .bow { stroke: #7d0d16; stroke-width: 1; stroke-linejoin: round }
 

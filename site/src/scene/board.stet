@@ -16,8 +16,6 @@ pub view Board(
   is_selected: Bool,
   on.select,
 ) {
-  live lettering = set_wording(words)
-
   <g
     class="board paint-{post.color.name}"
     class.selected={is_selected}
@@ -55,6 +53,25 @@ pub view Board(
     />
     <circle class="number-disc" cx={badge.x} cy={badge.y} r="17"/>
     <text class="sign-number" x={badge.x} y={badge.y + 7.0}>"{sign + 1}"</text>
+  </g>
+}
+
+// What's written on a board. It's drawn apart, so that ribbons can pass underneath.
+pub view Writing(
+  sign: Int,
+  post: Post,
+  corner: Point,
+  words: List<Text>,
+  violations: List<Violation>,
+) {
+  live lettering = set_wording(words)
+
+  <g
+    class="writing paint-{post.color.name}"
+    id="writing-{sign + 1}"
+    transform="translate({corner.pair()})"
+    aria-hidden="true"
+  >
     <text class="paint-name" x="50" y="20.5">{post.color.name}</text>
     for at, word in @lettering.words key at {
       <Word word={word} size={@lettering.font_size} is_taped={violations.any(it => it.at == at)}/>

@@ -36,3 +36,10 @@ pub fn Point.plus(self, x: F64, y: F64) -> Point { Point { x: @x + x, y: @y + y 
 
 // As a path or a transform writes it.
 pub fn Point.pair(self) -> Text { "{@x.to_fixed(1)} {@y.to_fixed(1)}" }
+
+pub fn Point.distance(self, other: Point) -> F64 { (other.x - @x).hypot(other.y - @y) }
+
+pub fn Point.toward(self, other: Point, step: F64) -> Point {
+  share = step / max(@distance(other), 1.0)
+  @plus((other.x - @x) * share, (other.y - @y) * share)
+}

@@ -1,12 +1,16 @@
 // The picture of a park.
 import ../puzzle { Weather }
 import ../visit { Visit }
-import ./board { Board }
+import ./board { Board, Writing }
 import ./geometry { Frame }
 import ./grounds { Backdrop, Footpath, Plot }
+import ./inspector { Inspector }
+import ./ribbons { Ribbons }
 
 pub view Scene(visit: Visit, weather: Weather, frame: Frame, selected: Int, on.select: Int) {
   live posts = visit.park.layout.posts
+  live foot = frame.foot(@posts[selected])
+  live is_on_right = @foot.x > frame.width / 2.0
 
   <svg
     class="scene weather-{weather.name}"
@@ -21,6 +25,10 @@ pub view Scene(visit: Visit, weather: Weather, frame: Frame, selected: Int, on.s
       }
       for sign, post in @posts key sign { <Plot ground={post.ground} at={frame.foot(post)}/> }
     </g>
+    // Only the chosen sign's ribbons run in front of the boards, or there'd be too many to follow.
+    for sign in 0..@posts.size if sign != selected {
+      <Ribbons visit={visit} sign={sign} frame={frame} is_in_front={false}/>
+    }
     for sign, post in @posts key sign {
       <Board
         sign={sign}
@@ -32,5 +40,20 @@ pub view Scene(visit: Visit, weather: Weather, frame: Frame, selected: Int, on.s
         on.select={on.select(sign)}
       />
     }
+    <Ribbons key={selected} visit={visit} sign={selected} frame={frame} is_in_front={true}/>
+    for sign, post in @posts key sign {
+      <Writing
+        sign={sign}
+        post={post}
+        corner={frame.corner(post)}
+        words={visit.hung[sign]}
+        violations={visit.violations(sign)}
+      />
+    }
+    <Inspector
+      at={@foot.plus(if @is_on_right { -116.0 } else { 116.0 }, 42.0)}
+      faces_left={not @is_on_right}
+      mood={if visit.violations(selected).is_empty() { :pleased } else { :stern }}
+    />
   </svg>
 }

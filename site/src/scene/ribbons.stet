@@ -1,0 +1,29 @@
+// The tape that runs from each offending word to the number of the sign that it offends.
+import ../visit { Visit }
+import ./board { badge }
+import ./geometry { Frame, Point }
+import ./lettering { set_wording }
+
+pub view Ribbons(visit: Visit, sign: Int, frame: Frame, is_in_front: Bool) {
+  live posts = visit.park.layout.posts
+  live lettering = set_wording(visit.hung[sign])
+
+  <g class="ribbons" class.in-front={is_in_front} aria-hidden="true">
+    for violation in visit.violations(sign) key (violation.at, violation.offended) {
+      word = @lettering.words[violation.at]
+      bow = frame.corner(@posts[sign])
+        .plus(word.x + word.width + 2.0, word.y - @lettering.font_size * 0.56)
+      knot = frame.corner(@posts[violation.offended]).plus(badge.x, badge.y)
+      <path class="ribbon" pathLength="1" d={slack_line(bow, knot, violation.at)}/>
+    }
+  </g>
+}
+
+// A longer ribbon sags further, and each word's sags a little differently so that they part. It
+// stops at the rim of the number.
+fn slack_line(from: Point, to: Point, at: Int) -> Text {
+  length = from.distance(to)
+  sag = length * (0.2 + 0.035 * F64(at % 4))
+  bend = from.toward(to, length / 2.0).plus(0.0, if length < 250.0 { -sag * 2.0 } else { sag })
+  "M{from.pair()}Q{bend.pair()} {to.toward(bend, 17.0).pair()}"
+}
