@@ -15,6 +15,7 @@ main {
 .welcome p { margin: 0; padding-left: 1rem; border-left: 1px solid var(--border); color: var(--foreground); font-size: 0.92rem; line-height: 1.35 }
 
 .picture { grid-area: picture }
+.below { grid-area: below; display: grid; grid-template-columns: minmax(0, 1fr); align-content: start; gap: 1rem; padding-top: 0.3rem }
 
 /* The desk stays in view while the page is scrolled to the phrasebook. */
 .side { grid-area: side; align-self: start; position: sticky; top: 0.75rem; display: grid; gap: 0.75rem; max-height: calc(100dvh - 1.5rem); overflow-y: auto }

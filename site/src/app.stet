@@ -1,3 +1,4 @@
+import ./certificate { Certificate }
 import ./desk/desk { Desk }
 import ./game
 import ./scene/scene { Scene }
@@ -19,5 +20,10 @@ view Page() {
       />
     </div>
     <div class="side"><Desk/></div>
+    <div class="below">
+      if game.visit.are_gates_open() {
+        <Certificate name={game.puzzle.name} visit={game.visit}/>
+      }
+    </div>
   </main>
 }

@@ -1,5 +1,5 @@
 import test_tabs { css, open_tab }
-import ./helpers { on_board }
+import ./helpers { gates, on_board, reword, solve_first_park }
 
 with test_tabs
 
@@ -71,4 +71,32 @@ test "Enter moves on only from a lawful sign, and skips those that are done" {
   tab.type("Wording", "No E on red signs")
   tab.press_in("Wording", "enter")
   expect tab.attribute("Sign 3", "aria-pressed") == "true"
+}
+
+test "the gates open only while every sign is lawful" {
+  tab = open_tab("/")
+  reword(tab, 1, "No E on red signs")
+  reword(tab, 2, "Ban long words on any sign")
+  expect gates(tab) == "CLOSED"
+
+  // This has no tape on it, but it isn't the sign's order.
+  reword(tab, 3, "No twin runes on me")
+  expect gates(tab) == "CLOSED" and tab.count(css(".admitted")) == 0
+
+  reword(tab, 3, "No twin runes on signs about signs")
+  expect gates(tab) == "OPEN" and tab.count(css(".admitted")) == 1
+  reword(tab, 1, "No E on crimson signs")
+  expect gates(tab) == "CLOSED" and tab.count(css("#certificate")) == 0
+}
+
+test "the certificate compares each wording with the original and the inspector's" {
+  tab = open_tab("/")
+  solve_first_park(tab)
+  expect tab.texts(css("#certificate del"))[1] == "PROHIBIT LENGTHY WORDS ON EVERY SIGN"
+  expect tab.texts(css("#certificate strong"))
+    == ["NO E ON RED SIGNS", "BAN LONG WORDS ON ANY SIGN", "NO TWIN RUNES ON SIGNS ABOUT SIGNS"]
+  expect tab.texts(css("#certificate small"))[..2] == [
+    "The inspector had “NEARBY SIGNS MUST NEVER USE THE GLYPH E”.",
+    "Word for word what the inspector had on file.",
+  ]
 }

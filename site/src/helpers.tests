@@ -7,3 +7,16 @@ pub fn on_board(tab: BrowserTab, number: Int) -> Text {
 
 // The words on offer in the desk's tray.
 pub fn tray(tab: BrowserTab) -> Text { tab.texts(css(".offer")).join(" ").lower_ascii() }
+
+pub fn reword(tab: BrowserTab, number: Int, text: Str) {
+  tab.click("Sign {number}")
+  tab.type("Wording", text)
+}
+
+pub fn solve_first_park(tab: BrowserTab) {
+  reword(tab, 1, "No E on red signs")
+  reword(tab, 2, "Ban long words on any sign")
+  reword(tab, 3, "No twin runes on signs about signs")
+}
+
+pub fn gates(tab: BrowserTab) -> Text { tab.texts(css("#gates text")).join("") }

@@ -85,6 +85,8 @@ fn confusion(reading: Reading, words: [Text]) -> Text {
   }
 }
 
+pub fn as_written(words: [Text]) -> Text { words.join(" ").upper_ascii() }
+
 pub fn quoted(word: Str) -> Text { "“{word.upper_ascii()}”" }
 
 fn capital(letter: u8) -> Text { "{Char(letter)}".upper_ascii() }

@@ -2,6 +2,7 @@
 import ../puzzle { Weather }
 import ../visit { Visit }
 import ./board { Board, Writing }
+import ./gates { Gates, Visitors }
 import ./geometry { Frame }
 import ./grounds { Backdrop, Footpath, Plot }
 import ./inspector { Inspector }
@@ -9,6 +10,7 @@ import ./ribbons { Ribbons }
 
 pub view Scene(visit: Visit, weather: Weather, frame: Frame, selected: Int, on.select: Int) {
   live posts = visit.park.layout.posts
+  live is_open = visit.are_gates_open()
   live foot = frame.foot(@posts[selected])
   live is_on_right = @foot.x > frame.width / 2.0
 
@@ -55,5 +57,7 @@ pub view Scene(visit: Visit, weather: Weather, frame: Frame, selected: Int, on.s
       faces_left={not @is_on_right}
       mood={if visit.violations(selected).is_empty() { :pleased } else { :stern }}
     />
+    <Gates frame={frame} is_open={@is_open}/>
+    <Visitors frame={frame} posts={@posts} are_admitted={@is_open}/>
   </svg>
 }
