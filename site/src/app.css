@@ -11,7 +11,7 @@ main {
 }
 
 .welcome { grid-area: welcome; display: flex; align-items: center; gap: 1rem; min-height: 2.7rem; margin: 0 }
-.welcome h2 { flex: none; margin: 0; color: var(--primary-text); font-size: 1.3rem }
+.welcome h2 { flex: none; margin: 0; color: var(--primary-text); font: 700 1.4rem var(--font-heading); outline: none }
 .welcome p { margin: 0; padding-left: 1rem; border-left: 1px solid var(--border); color: var(--foreground); font-size: 0.92rem; line-height: 1.35 }
 
 .picture { grid-area: picture }
@@ -19,3 +19,4 @@ main {
 
 /* The desk stays in view while the page is scrolled to the phrasebook. */
 .side { grid-area: side; align-self: start; position: sticky; top: 0.75rem; display: grid; gap: 0.75rem; max-height: calc(100dvh - 1.5rem); overflow-y: auto }
+.side footer { display: flex; justify-content: flex-end }

@@ -45,7 +45,7 @@ test "a faithful wording goes up as it's typed, and a lawful one is stamped" {
   tab.type("Wording", "No E on red signs")
   expect tab.count(css("#writing-1 .taped")) == 0 and tab.count(css("#writing-1 .stamp")) == 1
   tab.click("Next sign")
-  expect tab.value("Wording") == "prohibit lengthy words on every sign"
+  expect tab.value("Wording") == "prohibit lengthy words on every sign "
 }
 
 test "a wording that changes the order stays on the desk, even while another sign is looked at" {
@@ -58,13 +58,13 @@ test "a wording that changes the order stays on the desk, even while another sig
   tab.click("Sign 1")
   expect tab.value("Wording") == "No A on red signs"
   tab.click("Back to what’s on the sign")
-  expect tab.value("Wording") == "adjacent signs must never use the letter e"
+  expect tab.value("Wording") == "adjacent signs must never use the letter e "
 }
 
 test "Enter moves on only from a lawful sign, and skips those that are done" {
   tab = open_tab("/")
   tab.press_in("Wording", "enter")
-  expect tab.value("Wording") == "adjacent signs must never use the letter e"
+  expect tab.value("Wording") == "adjacent signs must never use the letter e "
   tab.click("Sign 2")
   tab.type("Wording", "No big words on any sign")
   tab.click("Sign 1")

@@ -1,33 +1,67 @@
-// The page's state: which sign is being reworded, and what the player has written.
+// The page's state: which park and sign are being reworded, and what the player has written.
+import storage
 import ./catalog { puzzles }
 import ./draft { examine }
-import ./visit { Visit }
+import ./progress { Progress }
 import ./vocabulary { split_words }
 
-pub live puzzle = puzzles[0]
-pub var visit = Visit(puzzles[0].park)
+live store = storage.slot("park-of-signs", Progress {}, on.outside_change: drop_stale_drafts())
+
+// Each tab stays in its own park, so the saved one only says where to begin.
+pub var park: Int = puzzles.find_where(it => it.name == @store.value.last_park) else 0
 pub var sign = 0
 
-// What's in each sign's field. A sign keeps its last faithful wording while its draft is anything
-// else, and a draft is kept while the player looks at other signs.
-var drafts = Map<Int, Text>()
+// What's in the field for each park and sign. A sign keeps its last faithful wording while its
+// draft is anything else, and a draft is kept while the player looks at other signs.
+var drafts = Map<(Int, Int), Text>()
 
-pub live text: Text = @drafts.get(@sign) else @visit.hung[@sign].join(" ")
+pub live puzzle = puzzles[@park]
+pub live visit = @store.value.visit(@puzzle)
+pub live text: Text = @drafts.get((@park, @sign)) else field_text(@visit.hung[@sign])
 pub live draft = examine(@puzzle.park, @sign, @text)
+pub live open_parks = puzzles.map(it => @store.value.visit(it).are_gates_open())
+
+// The next sign that still has tape on it, and the next park that's still shut.
+pub live next_sign =
+  after(@sign, @visit.hung.size).first_where(it => not @visit.violations(it).is_empty())
+
+pub live next_park = after(@park, puzzles.size).first_where(it => not @open_parks[it])
+
+// The other indexes below `count`, going round from `start`.
+fn after(start: Int, count: Int) -> List<Int> {
+  List.filled_by(count - 1, step => (start + step + 1) % count)
+}
+
+// The space at the end leaves the field ready for another word.
+fn field_text(words: [Text]) -> Text { words.map(word => "{word} ").join("") }
+
+pub fn enter_park(chosen: Int) {
+  @sign = 0
+  @park = chosen
+  @store.change(it => it.last_park = puzzles[chosen].name)
+}
 
 pub fn select_sign(chosen: Int) { @sign = chosen }
 
 pub fn write(new_text: Str) {
-  @drafts[@sign] = new_text
-  @visit.hang(@sign, split_words(new_text))
+  @drafts[(@park, @sign)] = new_text
+  if not @draft.is_faithful() { return }
+  (here, chosen, words) = (@park, @sign, split_words(new_text))
+  @store.change(it => it.hang(puzzles[here], chosen, words))
 }
 
-// The space at the end leaves the field ready for another word.
-pub fn write_words(words: [Text]) { write(words.map(word => "{word} ").join("")) }
+pub fn write_words(words: [Text]) { write(field_text(words)) }
 
-pub fn discard_draft() { _ = @drafts.swap_remove(@sign) }
+pub fn discard_draft() { _ = @drafts.swap_remove((@park, @sign)) }
 
-// The next sign after this one that still has tape on it.
-pub live next_sign = List
-  .filled_by(@visit.hung.size - 1, step => (@sign + step + 1) % @visit.hung.size)
-  .first_where(other => not @visit.violations(other).is_empty())
+pub fn start_park_over() {
+  here = @park
+  @sign = 0
+  @drafts.retain((place, _) => place.0 != here)
+  @store.change(it => it.forget(puzzles[here]))
+}
+
+// A faithful draft is only a copy of what's on its sign, which another tab may now have changed.
+fn drop_stale_drafts() {
+  @drafts.retain((place, text) => not examine(puzzles[place.0].park, place.1, text).is_faithful())
+}

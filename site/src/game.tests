@@ -1,0 +1,78 @@
+import test_tabs { css, open_blank_tab, open_tab }
+import ./helpers { gates, on_board, reword, solve_first_park }
+
+with test_tabs
+
+const first_original = "ADJACENT SIGNS MUST NEVER USE THE LETTER E"
+
+test "wordings, open gates and the current park outlast a reload" {
+  tab = open_tab("/")
+  solve_first_park(tab)
+  tab.click("Next park")
+  tab.reload()
+  expect tab.texts(css("#park-name")) == ["Duck Pond"] and gates(tab) == "CLOSED"
+  expect tab.texts(css("nav .open")) == ["1"]
+  tab.click("Welcome Green")
+  expect on_board(tab, 1) == "NO E ON RED SIGNS" and gates(tab) == "OPEN"
+}
+
+test "each park has its own drafts, and a smaller park can follow a larger one" {
+  tab = open_tab("/")
+  tab.type("Wording", "half a thought")
+  tab.click("Gadsby Garden")
+  expect tab.value("Wording") == "every sign must avoid the letter e "
+  tab.click("Sign 4")
+  tab.click("Welcome Green")
+  expect tab.value("Wording") == "half a thought"
+}
+
+test "starting over asks first, and only clears the one park" {
+  tab = open_tab("/")
+  expect tab.is_disabled("Start this park over")
+  tab.click("Duck Pond")
+  tab.type("Wording", "No N on signs in the pond")
+  tab.click("Welcome Green")
+  solve_first_park(tab)
+  tab.click("Start this park over")
+  tab.press("escape")
+  expect gates(tab) == "OPEN"
+
+  tab.click("Start this park over")
+  tab.click("Start over")
+  expect gates(tab) == "CLOSED" and on_board(tab, 1) == first_original
+  expect tab.value("Wording").starts_with("adjacent")
+  tab.click("Duck Pond")
+  expect on_board(tab, 1) == "NO N ON SIGNS IN THE POND"
+}
+
+test "two tabs share their work, and neither loses a half-written draft" {
+  (left, right) = (open_tab("/"), open_tab("/"))
+  reword(left, 3, "No twin")
+  reword(left, 1, "No E on red signs")
+  reword(right, 2, "Ban long words on any sign")
+  reword(right, 1, "No E on ruby signs")
+  right.click("Duck Pond")
+  expect on_board(left, 2) == "BAN LONG WORDS ON ANY SIGN"
+  expect left.value("Wording") == "no e on ruby signs "
+  left.click("Sign 3")
+  expect left.value("Wording") == "No twin"
+}
+
+test "saved wordings that cheat or are damaged don't reach the signs" {
+  saved = each(
+    `{"wordings": {"Welcome Green": ["No Q on me", "No Q on me", "No Q on me", "spare"]}}`,
+    `{"last_park": "Atlantis", "wordings": {"Welcome Green": []}}`,
+    `{"wordings": 7`,
+  )
+  tab = open_blank_tab()
+  tab.store(:local, "park-of-signs", saved)
+  tab.visit("/")
+  expect on_board(tab, 1) == first_original and gates(tab) == "CLOSED"
+}
+
+test "a park can still be opened when nothing can be saved" {
+  tab = open_tab("/")
+  tab.set_storage_full(true)
+  solve_first_park(tab)
+  expect gates(tab) == "OPEN"
+}

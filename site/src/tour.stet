@@ -1,0 +1,67 @@
+// Getting from one park to another.
+import icons { Icon }
+import widgets/dialog
+import ./catalog { puzzles }
+import ./game
+
+pub view ParkList() {
+  <nav aria-label="Parks">
+    for park, puzzle in puzzles key park {
+      is_open = game.open_parks[park]
+      <button
+        class="plain"
+        class.open={is_open}
+        aria-label={puzzle.name}
+        aria-description={if is_open { "Open" } else { "Closed" }}
+        aria-current={if park == game.park { "true" }}
+        data-tip={if is_open { "{puzzle.name} (open)" } else { puzzle.name }}
+        on.click={game.enter_park(park)}
+      >
+        "{park + 1}"
+      </button>
+    }
+  </nav>
+}
+
+pub view Opening() {
+  <section id="opening">
+    <div role="status">
+      <h2>
+        if game.next_park is none { "Every park is open!" } else { "The gates are open!" }
+      </h2>
+      <p>
+        if game.next_park is none { "The inspector has run out of tape. " }
+        <a href="#certificate">"Read your certificate"</a>
+      </p>
+    </div>
+    if game.next_park is some(next) {
+      <button on.click={go_to(next)}>"Next park" <Icon name={icons.arrow_right}/></button>
+    }
+  </section>
+}
+
+fn go_to(park: Int) {
+  game.enter_park(park)
+  Window.focus("park-name")
+}
+
+pub view StartOver() {
+  <button
+    class="ghost small"
+    disabled={game.visit.hung == game.puzzle.park.originals}
+    on.click={await confirm_start_over()}
+  >
+    <Icon name={icons.rotate_ccw}/>
+    "Start this park over"
+  </button>
+}
+
+fn confirm_start_over() {
+  is_sure = await dialog.confirm(
+    "Start {game.puzzle.name} over?",
+    detail: "Its signs will go back to their original wordings.",
+    accept: "Start over",
+    is_destructive: true,
+  )
+  if is_sure { game.start_park_over() }
+}
