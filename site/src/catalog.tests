@@ -1,3 +1,6 @@
+import ./inspection { inspect }
+import ./park { Park }
+import ./suggestions { alternatives }
 import ./visit { Visit }
 
 test "every sign starts with tape on it, and the passed wordings open the gates" {
@@ -22,4 +25,22 @@ test "every order is for at least one sign" {
 // Progress is saved under the park's name.
 test "no two parks have the same name" {
   expect Set.of(puzzles.map(puzzle => puzzle.name)).size == puzzles.size
+}
+
+fn yields_to_synonyms(park: Park, sign: Int) -> Bool {
+  words = park.originals[sign]
+  inspect(park.orders, sign, words).all(violation => {
+    alternatives(words, violation.at).any(other => {
+      swapped = words[..violation.at] + [other] + words[violation.at + 1..]
+      park.is_faithful(sign, swapped)
+        and inspect(park.orders, sign, swapped).all(left => left.at != violation.at)
+    })
+  })
+}
+
+test "synonyms are enough for the first park, and for no other" {
+  for at, puzzle in puzzles {
+    is_easy = every sign in 0..puzzle.park.size() { yields_to_synonyms(puzzle.park, sign) }
+    expect (puzzle.name, is_easy) == (puzzle.name, at == 0)
+  }
 }
