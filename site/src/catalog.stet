@@ -1,5 +1,6 @@
 // Every park, in the order that they're meant to be played.
 import ./parks/early
+import ./parks/late
 import ./parks/middle
 import ./puzzle { Puzzle }
 
@@ -11,4 +12,8 @@ pub const puzzles: List<Puzzle> = [
   middle.yardstick_walk(),
   middle.gossip_corner(),
   middle.hedge_maze(),
+  late.topiary_terrace(),
+  late.odd_one_out(),
+  late.moon_garden(),
+  late.royal_park(),
 ]

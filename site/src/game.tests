@@ -1,4 +1,5 @@
 import test_tabs { css, open_blank_tab, open_tab }
+import ./catalog { puzzles }
 import ./helpers { gates, on_board, reword, solve_first_park }
 
 with test_tabs
@@ -75,4 +76,21 @@ test "a park can still be opened when nothing can be saved" {
   tab.set_storage_full(true)
   solve_first_park(tab)
   expect gates(tab) == "OPEN"
+}
+
+test "every park can be played to the end with the passed wordings" {
+  set_time_limit(180s)
+  tab = open_tab("/")
+  for at, puzzle in puzzles {
+    expect tab.texts(css("#park-name")) == [puzzle.name] and gates(tab) == "CLOSED"
+    for words in puzzle.park.passed {
+      tab.type("Wording", words.join(" "))
+      tab.press_in("Wording", "enter")
+    }
+
+    expect gates(tab) == "OPEN" and tab.count(css(".ribbon")) == 0
+    expect tab.count(css("nav .open")) == at + 1
+    expect tab.is_visible("Every park is open!") == (at == puzzles.size - 1)
+    if at < puzzles.size - 1 { tab.click("Next park") }
+  }
 }
