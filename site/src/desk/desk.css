@@ -5,6 +5,7 @@
   border: 1px solid var(--border);
   border-radius: 14px;
   background: var(--sheet);
+  outline: none;
 }
 
 textarea {
@@ -17,5 +18,5 @@ textarea {
   resize: none;
 }
 
-footer { display: flex; flex-wrap: wrap; align-items: center; gap: 0.3rem }
-footer .primary { margin-left: auto }
+.actions { display: flex; flex-wrap: wrap; align-items: center; gap: 0.3rem }
+.actions .primary { margin-left: auto }

@@ -2,13 +2,14 @@
 import icons { Icon }
 import ../game
 import ./brief { Brief }
-import ./findings { Findings }
+import ./findings { Citations, Remark }
+import ./hint { Hint }
 import ./tiles { Tiles }
 
 pub view Desk() {
   live park = game.puzzle.park
 
-  <section id="desk" aria-label="The sign that you’re rewording">
+  <section id="desk" tabindex="-1" aria-label="The sign that you’re rewording">
     <Brief park={@park} sign={game.sign}/>
     <textarea
       id="wording"
@@ -23,22 +24,40 @@ pub view Desk() {
       on.keydown.enter.prevent={if game.draft.verdict == :lawful { go_to_next_sign() }}
     ></textarea>
     <Tiles key={game.sign} park={@park} draft={game.draft} on.change={game.write_words(value)}/>
-    <Findings park={@park} sign={game.sign} draft={game.draft}/>
-    <footer>
-      if not game.draft.is_faithful() {
-        <button class="ghost small" on.click={game.discard_draft()}>
-          <Icon name={icons.undo_2}/>
-          "Back to what’s on the sign"
-        </button>
-      }
-      if game.draft.verdict == :lawful and game.next_sign is not none {
-        <button class="primary" on.click={go_to_next_sign()}>
-          "Next sign"
-          <Icon name={icons.arrow_right}/>
-        </button>
-      }
-    </footer>
+    <Remark park={@park} sign={game.sign} draft={game.draft}/>
+    <Actions key={game.sign}/>
+    <Citations park={@park} draft={game.draft}/>
   </section>
+}
+
+view Actions() {
+  var wants_hint = false
+
+  <div class="actions">
+    <button
+      class="ghost small"
+      aria-expanded={@wants_hint}
+      on.click={@wants_hint = not @wants_hint}
+    >
+      <Icon name={icons.lightbulb}/>
+      "Hint"
+    </button>
+    if not game.draft.is_faithful() {
+      <button class="ghost small" on.click={game.discard_draft()}>
+        <Icon name={icons.undo_2}/>
+        "Back to what’s on the sign"
+      </button>
+    }
+    if game.draft.verdict == :lawful and game.next_sign is not none {
+      <button class="primary" on.click={go_to_next_sign()}>
+        "Next sign"
+        <Icon name={icons.arrow_right}/>
+      </button>
+    }
+  </div>
+  if @wants_hint {
+    <Hint advice={game.puzzle.hints[game.sign]} passed={game.puzzle.park.passed[game.sign]}/>
+  }
 }
 
 fn go_to_next_sign() { game.select_sign(game.next_sign else return) }

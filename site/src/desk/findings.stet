@@ -4,13 +4,16 @@ import ../park { Park }
 import ../scene/inspector { Mood, Portrait }
 import ../speech { offense_text, verdict_text }
 
-pub view Findings(park: Park, sign: Int, draft: Draft) {
+pub view Remark(park: Park, sign: Int, draft: Draft) {
   <div class="speech">
     <Portrait mood={mood_for(draft.verdict)}/>
     <p id="verdict" role="status" class.lawful={draft.verdict == :lawful}>
       {verdict_text(draft, park.orders[sign])}
     </p>
   </div>
+}
+
+pub view Citations(park: Park, draft: Draft) {
   if not draft.violations.is_empty() {
     <ul id="citations" aria-label="Violations">
       for violation in draft.violations key (violation.at, violation.offended) {

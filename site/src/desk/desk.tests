@@ -1,0 +1,24 @@
+import test_tabs { css, open_tab }
+
+with test_tabs
+
+test "a hint gives advice first, and then the passed wording a word at a time" {
+  tab = open_tab("/")
+  tab.click("Sign 2")
+  tab.click("Hint")
+  expect tab.has_text(css("#hint"), "Three synonyms") and not tab.has_text(css("#hint"), "BAN")
+  tab.click("Peek at a wording that I’ve passed")
+  expect tab.texts(css("#passed")) == ["BAN ···· ····· ·· ··· ····"]
+  for _ in 0..5 { tab.click("Show another word") }
+  expect tab.texts(css("#passed")) == ["BAN LONG WORDS ON ANY SIGN"]
+  expect not tab.is_visible("Show another word")
+}
+
+test "one sign's hint gives nothing away about the next" {
+  tab = open_tab("/")
+  tab.click("Hint")
+  tab.click("Peek at a wording that I’ve passed")
+  expect tab.count(css("#hint")) == 1
+  tab.click(each("Sign 2", "Duck Pond"))
+  expect tab.count(css("#hint")) == 0
+}
