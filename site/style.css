@@ -8,6 +8,7 @@
   --tape: #d11f2f;
   --paper: light-dark(#f6f1e2, #191c19);
   --sheet: light-dark(#fffdf6, #242823);
+  --note: light-dark(#fdf1c2, #3b3520);
   --lawful: light-dark(#1c7440, #7fd6a0);
   --unlawful: light-dark(#b81626, #ff9aa2);
 }

@@ -3,6 +3,7 @@ import widgets/tooltips
 import ./certificate { Certificate }
 import ./desk/desk { Desk }
 import ./game
+import ./phrasebook/phrasebook { Phrasebook }
 import ./scene/scene { Scene }
 import ./tour { Opening, ParkList, StartOver }
 
@@ -34,6 +35,7 @@ view Page() {
       if @is_open {
         <Certificate name={game.puzzle.name} visit={game.visit}/>
       }
+      <Phrasebook/>
     </div>
   </main>
   <dialog.ConfirmDialog/>

@@ -1,5 +1,6 @@
 import test_tabs { css, open_tab }
 import ./helpers { gates, on_board, reword, solve_first_park }
+import ./vocabulary { Sense }
 
 with test_tabs
 
@@ -99,4 +100,16 @@ test "the certificate compares each wording with the original and the inspector'
     "The inspector had “NEARBY SIGNS MUST NEVER USE THE GLYPH E”.",
     "Word for word what the inspector had on file.",
   ]
+}
+
+test "the phrasebook has examples, and every row of the vocabulary" {
+  tab = open_tab("/")
+  expect tab.texts(css(".example")).has("no E on red signs")
+  tab.click("Which signs")
+  expect tab.texts(css(".example")).has("my neighbors")
+  tab.click("What to ban")
+  expect tab.texts(css(".example")).has("the second vowel")
+  tab.click("Vocabulary")
+  expect tab.texts(css("#phrasebook li")).has("pond, pool, water, lake")
+  expect tab.count(css("#phrasebook li")) == Sense.all.size
 }

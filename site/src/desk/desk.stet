@@ -42,6 +42,7 @@ view Actions() {
       <Icon name={icons.lightbulb}/>
       "Hint"
     </button>
+    <a class="button ghost small" href="#phrasebook"><Icon name={icons.book_open}/>"Phrasebook"</a>
     if not game.draft.is_faithful() {
       <button class="ghost small" on.click={game.discard_draft()}>
         <Icon name={icons.undo_2}/>

@@ -1,3 +1,3 @@
-aside { display: grid; justify-items: start; gap: 0.3rem; padding: 0.7rem 0.9rem; border-radius: 8px; outline: none; background: light-dark(#fdf1c2, #3b3520) }
+aside { display: grid; justify-items: start; gap: 0.3rem; padding: 0.7rem 0.9rem; border-radius: 8px; outline: none; background: var(--note) }
 p { margin: 0 }
 #passed { font: 700 1rem Helvetica, Arial, sans-serif; letter-spacing: 0.04em; word-spacing: 0.3em }
