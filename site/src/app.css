@@ -5,7 +5,7 @@ h1 { margin: 0; font-size: 1.6rem }
 
 main {
   display: grid;
-  grid-template: "welcome side" auto "picture side" auto "below side" 1fr / minmax(0, 1fr) 27rem;
+  grid-template: "welcome side" auto "picture side" auto "below side" 1fr / minmax(0, 1fr) clamp(22rem, 32vw, 27rem);
   gap: 0.7rem 1.5rem;
   padding-bottom: 3rem;
 }
@@ -20,3 +20,11 @@ main {
 /* The desk stays in view while the page is scrolled to the phrasebook. */
 .side { grid-area: side; align-self: start; position: sticky; top: 0.75rem; display: grid; gap: 0.75rem; max-height: calc(100dvh - 1.5rem); overflow-y: auto }
 .side footer { display: flex; justify-content: flex-end }
+
+@media (max-width: 960px) {
+  .masthead, main { padding-inline: 0.6rem }
+  main { grid-template: "welcome" "picture" "side" "below" / minmax(0, 1fr) }
+  .welcome { display: block }
+  .welcome p { padding: 0; border: 0 }
+  .side { position: static; grid-template-columns: minmax(0, 1fr); max-height: none; overflow: visible }
+}

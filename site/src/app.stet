@@ -7,6 +7,24 @@ import ./phrasebook/phrasebook { Phrasebook }
 import ./scene/scene { Scene }
 import ./tour { Opening, ParkList, StartOver }
 
+// A window that's narrower than this has the park turned on its side.
+const phone_width = 620
+
+var window_width = Window.size().0
+
+task follow_window {
+  loop {
+    await Window.wait_for(["resize"])
+    @window_width = Window.size().0
+  }
+}
+
+// In a narrow window the desk is below the picture, where it would change unseen.
+fn choose_sign(sign: Int) {
+  game.select_sign(sign)
+  Window.scroll_into_view("wording")
+}
+
 view Page() {
   live is_open = game.visit.are_gates_open()
 
@@ -21,14 +39,15 @@ view Page() {
         key={game.park}
         visit={game.visit}
         weather={game.puzzle.weather}
-        frame={:wide}
+        frame={if @window_width < phone_width { :tall } else { :wide }}
         selected={game.sign}
-        on.select={game.select_sign(value)}
+        on.select={choose_sign(value)}
       />
     </div>
     <div class="side">
-      <Desk key={game.park}/>
-      if @is_open { <Opening/> }
+      <Desk key={game.park}>
+        if @is_open { <Opening/> }
+      </Desk>
       <footer><StartOver/></footer>
     </div>
     <div class="below">

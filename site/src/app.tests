@@ -1,4 +1,4 @@
-import test_tabs { css, open_tab }
+import test_tabs { css, open_tab, wait }
 import ./helpers { gates, on_board, reword, solve_first_park }
 import ./vocabulary { Sense }
 
@@ -112,4 +112,19 @@ test "the phrasebook has examples, and every row of the vocabulary" {
   tab.click("Vocabulary")
   expect tab.texts(css("#phrasebook li")).has("pond, pool, water, lake")
   expect tab.count(css("#phrasebook li")) == Sense.all.size
+}
+
+test "on a phone the park is turned on its side, and choosing a sign brings up its wording" {
+  tab = open_tab("/")
+  expect tab.attribute(css(".scene"), "viewBox") == "0 0 960 690"
+  tab.resize(360, 700)
+  tab.click("The Royal Park")
+  expect tab.attribute(css(".scene"), "viewBox") == "0 0 590 940"
+  tab.click("Sign 1")
+  wait(1s)
+  field = tab.bounding_box("Wording")
+  expect 0.0 < field.y and field.y + field.height < 700.0
+
+  tab.type("Wording", "w".repeat(200))
+  expect not tab.overflows_horizontally(css("html"))
 }

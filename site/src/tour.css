@@ -23,13 +23,18 @@ nav button[aria-current] { box-shadow: 0 3px 0 var(--paper), 0 6px 0 var(--tape)
   align-items: center;
   justify-content: space-between;
   gap: 1rem;
-  padding: 0.9rem 1.2rem;
-  border-radius: 14px;
+  padding: 0.8rem 1rem;
+  border-radius: 10px;
   background: #1c7440;
   color: #fff;
 }
 
-#opening h2 { margin: 0; color: inherit; font: 700 1.35rem var(--font-heading) }
+#opening h2 { margin: 0; color: inherit; font: 700 1.25rem var(--font-heading) }
 #opening p { margin: 0 }
 #opening a { color: inherit; text-decoration: underline }
 #opening button { flex: none; border: 0; background: #fffaeb; color: #17472c; font-weight: 700 }
+
+@media (max-width: 480px) {
+  nav { flex: 1 0 100%; flex-wrap: nowrap; gap: 3px; min-width: 0 }
+  nav button { flex: 1; min-width: 0 }
+}

@@ -1,6 +1,8 @@
 #desk {
   display: grid;
+  grid-template-columns: minmax(0, 1fr);
   gap: 0.85rem;
+  overflow-wrap: anywhere;
   padding: 1.1rem 1.2rem;
   border: 1px solid var(--border);
   border-radius: 14px;
@@ -16,6 +18,7 @@ textarea {
   word-spacing: 0.15em;
   text-transform: uppercase;
   resize: none;
+  scroll-margin-bottom: 17rem;
 }
 
 .actions { display: flex; flex-wrap: wrap; align-items: center; gap: 0.3rem }

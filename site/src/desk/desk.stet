@@ -6,7 +6,8 @@ import ./findings { Citations, Remark }
 import ./hint { Hint }
 import ./tiles { Tiles }
 
-pub view Desk() {
+// The children go under the inspector's remark, where they're seen without moving the field.
+pub view Desk(children: view()) {
   live park = game.puzzle.park
 
   <section id="desk" tabindex="-1" aria-label="The sign that you’re rewording">
@@ -25,6 +26,7 @@ pub view Desk() {
     ></textarea>
     <Tiles key={game.sign} park={@park} draft={game.draft} on.change={game.write_words(value)}/>
     <Remark park={@park} sign={game.sign} draft={game.draft}/>
+    children()
     <Actions key={game.sign}/>
     <Citations park={@park} draft={game.draft}/>
   </section>
