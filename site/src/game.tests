@@ -94,3 +94,11 @@ test "every park can be played to the end with the passed wordings" {
     if at < puzzles.size - 1 { tab.click("Next park") }
   }
 }
+
+test "pressing and typing at random never breaks the page" {
+  set_time_limit(180s)
+  tab = open_tab("/")
+  tab.click(each("Welcome Green", "Gossip Corner", "The Royal Park"))
+  tab.run_random_steps(80)
+  expect tab.count(css(".board")) >= 3 and tab.count(css("#verdict")) == 1
+}

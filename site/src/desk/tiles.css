@@ -15,7 +15,7 @@
 }
 
 .tile { position: relative; padding: 0.4rem 0.55rem; background: var(--paper); box-shadow: 0 2px 0 var(--border); font-size: 0.95rem }
-.tile:hover { translate: 0 -1px }
+.tile:hover { filter: brightness(0.95) }
 .tile.taped { border-color: #8f101c; background: var(--tape); box-shadow: 0 2px 0 #8f101c; color: #fff }
 .tile.puzzling .text { text-decoration: underline wavy #e08a00 2px; text-underline-offset: 3px }
 .tile[aria-expanded="true"] { outline: 2px solid var(--foreground); outline-offset: 2px }
