@@ -23,6 +23,7 @@ test "the picture shows each sign's paint and ground, and the paths between neig
 
 test "the desk says what a sign must say and obey, and cites each violation" {
   tab = open_tab("/")
+  expect tab.texts(css("#duties .disc")) == ["2", "3"]
   tab.click("Sign 2")
   expect tab.texts(css("#desk h2")) == ["2 The red sign in the flowers"]
   expect tab.texts(css("#order")) == ["no words over 6 letters on signs 1, 2 and 3"]

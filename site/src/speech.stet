@@ -1,8 +1,9 @@
 // How the inspector puts orders, offenses and verdicts into plain English.
-import ./audience { Audience }
+import ./audience { Audience, Topic }
 import ./ban { Ban }
 import ./draft { Draft }
 import ./order { Order, Reading }
+import ./vocabulary { Sense }
 
 // As in "no letter E".
 pub fn rule_text(ban: Ban) -> Text {
@@ -74,8 +75,12 @@ fn difference(said: Order, wanted: Order) -> Text {
 }
 
 fn confusion(reading: Reading, words: [Text]) -> Text {
+  if calls_sign_by_number(words) {
+    return "Those numbers are for my own use. Name signs by their paint, their ground or their neighbors."
+  }
+
   match reading {
-    :unknown_word(at) if words[at].bytes.all(c => c.is_digit()) => "Spell your numbers out, please."
+    :unknown_word(at) if is_digits(words[at]) => "Spell your numbers out, please."
     :unknown_word(at) => "{quoted(words[at])} isn’t in my phrasebook."
     :misplaced_word(at) => "I lose the thread at {quoted(words[at])}."
     :unfinished if words.is_empty() => "A blank sign gives no order. Go on, write something."
@@ -84,6 +89,16 @@ fn confusion(reading: Reading, words: [Text]) -> Text {
     :understood(_) => panic("a wording that was understood was called unreadable")
   }
 }
+
+// The inspector speaks of "sign 2", so it's natural to try that on a sign.
+fn calls_sign_by_number(words: [Text]) -> Bool {
+  any at in 1..words.size {
+    Topic.signs.is_raised_by(words[at - 1])
+      and (is_digits(words[at]) or Sense.number.has(words[at]))
+  }
+}
+
+fn is_digits(word: Str) -> Bool { word.bytes.all(c => c.is_digit()) }
 
 pub fn as_written(words: [Text]) -> Text { words.join(" ").upper_ascii() }
 

@@ -59,3 +59,8 @@ test "each rule and each offense has its words" {
 }
 
 test "any text at all gets a verdict" (text: Text) { expect not verdict_on(text).is_empty() }
+
+test "copying the inspector's own words gets an explanation" {
+  text = each("no letter E on sign 2", "No E on sign two", "Signs 2 and 3 must avoid E")
+  expect verdict_on(text).starts_with("Those numbers are for my own use.")
+}

@@ -92,8 +92,19 @@ pub fn Sense.value(self, word: Str) -> Int {
 pub fn senses_of(word: Str) -> List<Sense> { Sense.all.filter(sense => sense.has(word)) }
 
 const separators = ascii_set(" \t\r\n.,:;!?\"()-")
+const apostrophe = ascii_set("'")
 
 // The inspector pays no attention to capitals or punctuation.
 pub fn split_words(text: Str) -> List<Text> {
-  text.split_in(separators).filter(part => not part.is_empty()).map(part => part.lower_ascii())
+  plain = with_plain_punctuation(text)
+  words: List<Text> =
+    plain.split_in(separators).map(part => part.trim_chars(apostrophe).lower_ascii())
+  words.filter(word => not word.is_empty())
+}
+
+// A phone's keyboard curls quotes and joins dashes without being asked.
+fn with_plain_punctuation(text: Str) -> Text {
+  var plain = text.replace("‘", "'").replace("’", "'")
+  for mark in ["“", "”", "–", "—", "…", "\u{a0}"] { plain = plain.replace(mark, " ") }
+  plain
 }

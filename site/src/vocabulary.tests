@@ -1,5 +1,6 @@
 test "capitals, punctuation and spare spaces are dropped" {
   expect split_words("  Red signs: NO \"E\",\nplease! ") == ["red", "signs", "no", "e", "please"]
+  expect split_words("No “E”—or ‘A’, or 'I'…") == ["no", "e", "or", "a", "or", "i"]
   expect split_words(" ... ").is_empty()
 }
 

@@ -11,7 +11,7 @@ pub view Brief(park: Park, sign: Int) {
     " The {@post.color.name} sign {@post.ground.place}"
   </h2>
   <dl class="brief">
-    <dt>"Must say"</dt>
+    <dt>"Must mean"</dt>
     <dd id="order">
       <strong>{rule_text(@order.ban)}</strong>
       " on {audience_text(@order.audience)}"
