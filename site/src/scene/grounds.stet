@@ -24,7 +24,7 @@ pub view Backdrop(frame: Frame) {
   }
   <path class="hill" d="M0 104Q140 56 320 98T660 92T960 84V150H0Z"/>
   <rect class="grass" y={horizon} width={width} height={frame.height - horizon}/>
-  for at, tuft in scatter(70, width, frame.height - horizon) key at {
+  for at, tuft in scatter(70, width, frame.gateway().y - horizon - 30.0) key at {
     <path class="tuft" d="M{tuft.plus(0.0, horizon + 20.0).pair()}l-4-6m7 6v-9m3 9l4-6"/>
   }
   for at, tree in scatter(16, 26.0, 16.0) key at {
