@@ -1,3 +1,6 @@
+import ./model/dictionary { headword, words_in }
+import ./model/spelling { Spelling, read_spelling, specimens }
+import ./model/wordings { every_wording }
 import ./parser { parse }
 import ./vocabulary { split_words }
 
@@ -50,4 +53,47 @@ test "the alphabet and the vowels have ends" {
   expect ban_on("the letter after Y") == ban_on("Z")
   expect ban_on("the letter before B") == ban_on("A")
   expect ban_on("the fifth vowel") == ban_on("U")
+}
+
+// Each ban that a sentence ending in one of the phrases gives, beside what the model says it bans.
+// A phrase that names no real letter has to be refused by both.
+fn both_readings(opening: Str, phrases: [List<Text>]) -> Map<(Ban, Spelling), Text> {
+  var readings = Map<(Ban, Spelling), Text>()
+  for phrase in phrases {
+    words = words_in(opening) + phrase
+    text = words.join(" ")
+    sentences = parse(words).sentences
+    named = read_spelling(phrase.map(word => headword(word)))
+    expect (text, sentences.is_empty()) == (text, false)
+    for sentence in sentences {
+      ban = read_ban(sentence)
+      expect (text, ban is none) == (text, named is none)
+      (some(read), some(spelling)) = (ban, named) else continue
+      readings[(read, if words.has("only") { :anything_but(spelling) } else { spelling })] = text
+    }
+  }
+
+  readings
+}
+
+test "every way to describe a spelling bans the words that it does in English" {
+  set_time_limit(180s)
+  (avoided, allowed) = (every_wording(:what), every_wording(:words))
+
+  // These fall if a pattern is lost.
+  expect avoided.size == 17_104 and allowed.size == 14_864
+
+  var bans = Map<List<Text>, Ban>()
+  for readings in [
+    both_readings("signs avoid", avoided),
+    both_readings("signs only use", allowed),
+  ] {
+    for (ban, spelling), text in readings {
+      caught = specimens.filter(word => spelling.describes(word))
+      expect (text, specimens.filter(word => ban.forbids(word))) == (text, caught)
+
+      // Bans that catch the same words have to be equal, or a fair rewording would be refused.
+      expect (text, bans.get_or_insert(caught, ban)) == (text, ban)
+    }
+  }
 }
