@@ -1,7 +1,7 @@
 import random
 import ./audience { Topic }
-import ./grammar { Phrase }
 import ./layout { Post }
+import ./model/wordings { babble }
 import ./vocabulary { split_words }
 
 // The sentences below are on sign 1, whose neighbors are 0 and 3.
@@ -92,20 +92,6 @@ test "a wording that can't be read says why" {
   expect reading("No words over 6 letters on me") == :unknown_word(3)
   expect reading("Red signs must use E") == :misplaced_word(4)
   expect reading("No tenth vowel on me") == :no_such_letter
-}
-
-fn babble(phrase: Phrase, edit dice: random.Rng) -> List<Text> {
-  var words: List<Text> = []
-  patterns = phrase.patterns()
-  for slot in patterns[dice.below(patterns.size)].slots {
-    if slot.is_optional and dice.below(2) == 0 { continue }
-    match slot.choices[dice.below(slot.choices.size)] {
-      :phrase(inner) => words += babble(inner, edit dice)
-      :word(sense) => words.push(sense.members()[dice.below(sense.members().size)])
-    }
-  }
-
-  words
 }
 
 test "whatever the patterns allow is read, and has only one meaning" {
