@@ -1,4 +1,5 @@
 import ./inspection { inspect }
+import ./model/inspector { laws_of, tape_on }
 import ./park { Park }
 import ./suggestions { alternatives }
 import ./visit { Visit }
@@ -13,6 +14,22 @@ test "every sign starts with tape on it, and the passed wordings open the gates"
     }
 
     expect visit.are_gates_open()
+  }
+}
+
+test "the model's inspector passes every park too" {
+  park = puzzles[each(0..puzzles.size)].park
+  (laws, reworded) = (laws_of(park.layout, park.originals), laws_of(park.layout, park.passed))
+  for sign, law in laws {
+    expect reworded[sign].is_same_as(law)
+    expect tape_on(laws, sign, park.passed[sign]) == []
+  }
+}
+
+test "every path joins two different signs" {
+  layout = puzzles[each(0..puzzles.size)].park.layout
+  for (a, b) in layout.paths {
+    expect a != b and 0 <= min(a, b) and max(a, b) < layout.posts.size
   }
 }
 

@@ -1,7 +1,11 @@
 import random
 import ./audience { Topic }
 import ./layout { Post }
-import ./model/wordings { babble }
+import ./model/dictionary { english_words }
+import ./model/inspector { in_every_form, meaning_of }
+import ./model/signs { Named }
+import ./model/spelling { specimens }
+import ./model/wordings { babble, crowded_park }
 import ./vocabulary { split_words }
 
 // The sentences below are on sign 1, whose neighbors are 0 and 3.
@@ -105,6 +109,70 @@ test "whatever the patterns allow is read, and has only one meaning" {
       expect (words, interpret(sentence, park, 1)) == (words, meant)
     }
   }
+}
+
+fn agrees_with_model(order: Order, words: [Text]) -> Bool {
+  meaning = meaning_of(crowded_park, 0, words) else return false
+  subject = order.audience.topic.map(topic => copy topic.name)
+  meaning.named == Named { signs: order.audience.signs, subject }
+    and specimens.all(word => order.ban.forbids(word) == meaning.banned.describes(word))
+}
+
+fn is_read_as_english(words: [Text]) -> Bool {
+  match read_sign(crowded_park, 0, words) {
+    :understood(order) => agrees_with_model(order, words)
+    :no_such_letter => meaning_of(crowded_park, 0, words) is none
+    else => false
+  }
+}
+
+test "every form of sentence is read, and bans or allows as it does in English" {
+  sentences = in_every_form("my red neighbors", each("long words", "words without double letters"))
+  expect sentences.first_where(words => not is_read_as_english(words)) is none
+}
+
+test "whole sentences, in any synonyms, mean what they do in English" {
+  set_time_limit(120s)
+  var dice = random.new(3)
+  sentences = List.filled_by(3000, _ => babble(:order, edit dice))
+  expect sentences.first_where(words => not is_read_as_english(words)) is none
+
+  used = Set.of(sentences.flat_map(words => words))
+  expect english_words.keys().filter(word => not used.has(word)) == []
+}
+
+// The sentence with each word dropped, doubled, changed or swapped with the next, and with another
+// word put in at each place.
+fn near_misses(words: [Text], edit dice: random.Rng) -> List<List<Text>> {
+  strays = english_words.keys()
+  var misses: List<List<Text>> = []
+  for at, word in words {
+    (before, after, stray) = (words[..at], words[at + 1..], strays[dice.below(strays.size)])
+    for middle in each_slip(word, stray) { misses.push(before + middle + after) }
+    if after.first() is some(next) { misses.push(before + [next, word] + after[1..]) }
+  }
+
+  misses
+}
+
+fn each_slip(word: Text, stray: Text) -> List<List<Text>> {
+  [[], [word, word], [stray], [stray, word], [word, stray]]
+}
+
+test "a sentence with a slip in it is refused, or else read as what it now says" {
+  set_time_limit(120s)
+  var dice = random.new(4)
+  var understood = 0
+  for _ in 0..200 {
+    for words in near_misses(babble(:order, edit dice), edit dice) {
+      :understood(order) = read_sign(crowded_park, 0, words) else continue
+      misread = if agrees_with_model(order, words) { "" } else { words.join(" ") }
+      expect misread == ""
+      understood += 1
+    }
+  }
+
+  expect understood > 200
 }
 
 test "any text at all can be read without a panic" (text: Text) { _ = reading(text) }
