@@ -21,6 +21,13 @@ pub fn Topic.is_raised_by(self, word: Str) -> Bool {
 pub data Audience { signs: List<Int>, topic: Topic? = none }
 
 pub fn Audience.includes(self, sign: Int, words: [Text]) -> Bool {
+  // An order never reaches a sign that it doesn't name, and one word is enough to raise its topic.
+  claim result
+    == (@signs.has(sign) and match @topic {
+      none => true
+      some(topic) => any word in words { topic.is_raised_by(word) }
+    })
+
   if not @signs.has(sign) { return false }
   topic = @topic else return true
   words.any(word => topic.is_raised_by(word))

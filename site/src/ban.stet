@@ -12,9 +12,22 @@ pub type Feature = has(u8) | starts_with(u8) | ends_with(u8) | double_letter | l
 // "no words over five letters" and "only words under six letters" are the same value.
 pub data Ban { feature: Feature, is_required: Bool = false }
 
-pub fn Ban.forbids(self, word: Str) -> Bool { has_feature(word, @feature) != @is_required }
+pub fn Ban.forbids(self, word: Str) -> Bool {
+  claim result
+    == if @is_required { not has_feature(word, @feature) } else { has_feature(word, @feature) }
+
+  has_feature(word, @feature) != @is_required
+}
 
 fn has_feature(word: Str, feature: Feature) -> Bool {
+  claim result == match feature {
+    :has(letter) => any at in 0..word.size { word[at] == letter }
+    :starts_with(letter) => word.size > 0 and word[0] == letter
+    :ends_with(letter) => word.size > 0 and word[word.size - 1] == letter
+    :double_letter => any at in 1..word.size { word[at - 1] == word[at] }
+    :longer_than(size) => word.size >= size + 1
+  }
+
   match feature {
     :has(letter) => word.bytes.has(letter)
     :starts_with(letter) => word.bytes.first() == letter

@@ -1,8 +1,8 @@
 // What the inspector makes of the text in the player's field, which may be anything at all.
-import ./inspection { Violation, Wording, inspect }
+import ./inspection { Violation, Wording, inspect, is_in_reading_order, is_real }
 import ./order { Order, Reading, read_sign }
 import ./park { Park }
-import ./vocabulary { senses_of, split_words }
+import ./vocabulary { is_known, split_words }
 
 pub type Verdict =
   | lawful
@@ -15,6 +15,28 @@ pub data Draft { words: Wording, violations: List<Violation>, verdict: Verdict }
 
 pub fn examine(park: Park, sign: Int, text: Str) -> Draft {
   require 0 <= sign < park.size()
+
+  claim result.words == split_words(text)
+
+  // The page hangs a draft that's called faithful, so that has to be just when the park takes it.
+  claim result.is_faithful() == park.is_faithful(sign, result.words)
+
+  // A refusal gives the reason that the reading found.
+  claim match result.verdict {
+    :different_order(order) => read_sign(park.layout, sign, result.words) == :understood(order)
+    :unreadable(why) =>
+      read_sign(park.layout, sign, result.words) == why and why is not :understood(_)
+    else => true
+  }
+
+  // The desk cites every violation by a word of the vocabulary, once, and nothing else.
+  claim every violation: Violation {
+    result.violations.has(violation)
+      == (is_real(violation, park.orders, sign, result.words)
+        and is_known(result.words[violation.at]))
+  }
+
+  claim is_in_reading_order(result.violations)
 
   // The inspector praises a wording exactly when the park would take it and tie no tape to it.
   claim (result.verdict == :lawful)
@@ -30,7 +52,7 @@ pub fn examine(park: Park, sign: Int, text: Str) -> Draft {
   }
 
   // The inspector has no opinion on the spelling of a word that isn't in the vocabulary.
-  known = violations.filter(violation => not senses_of(words[violation.at]).is_empty())
+  known = violations.filter(violation => is_known(words[violation.at]))
   Draft { words, violations: known, verdict }
 }
 

@@ -23,6 +23,7 @@ pub fn inspect(orders: [Order], sign: Int, words: [Text]) -> List<Violation> {
     }
   }
 
+  claim is_in_reading_order(result)
   claim result.is_empty() == is_obedient(orders, sign, words)
 
   var found: List<Violation> = []
@@ -37,8 +38,21 @@ pub fn inspect(orders: [Order], sign: Int, words: [Text]) -> List<Violation> {
   found
 }
 
+// The list goes word by word, and then sign by sign, so nothing is in it twice.
+pub spec fn is_in_reading_order(violations: [Violation]) -> Bool {
+  every later, b in violations {
+    every a in violations[..later] { a.at < b.at or (a.at == b.at and a.offended < b.offended) }
+  }
+}
+
 spec fn breaks(order: Order, sign: Int, words: [Text], at: Int) -> Bool {
   0 <= at < words.size and order.audience.includes(sign, words) and order.ban.forbids(words[at])
+}
+
+// There's such a word, and it really breaks the order of the sign that it's said to offend.
+pub spec fn is_real(violation: Violation, orders: [Order], sign: Int, words: [Text]) -> Bool {
+  0 <= violation.offended < orders.size
+    and breaks(orders[violation.offended], sign, words, violation.at)
 }
 
 // No order that's meant for this sign forbids any of its words.

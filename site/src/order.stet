@@ -3,7 +3,7 @@ import ./audience { Audience, read_audience }
 import ./ban { Ban, read_ban }
 import ./layout { Layout }
 import ./parser { Token, parse }
-import ./vocabulary { senses_of }
+import ./vocabulary { is_known }
 
 pub data Order { audience: Audience, ban: Ban }
 
@@ -19,7 +19,7 @@ pub fn read_sign(layout: Layout, sign: Int, words: [Text]) -> Reading {
   parsed = parse(words)
   if parsed.sentences.first() is some(sentence) { return interpret(sentence, layout, sign) }
   if parsed.fitted == words.size { return :unfinished }
-  if senses_of(words[parsed.fitted]).is_empty() { return :unknown_word(parsed.fitted) }
+  if not is_known(words[parsed.fitted]) { return :unknown_word(parsed.fitted) }
   :misplaced_word(parsed.fitted)
 }
 

@@ -10,6 +10,7 @@ pub type Park {
   pub readonly passed: List<Wording>,
 }
   claim @originals.size == @orders.size and @passed.size == @orders.size
+  claim @layout.posts.size == @orders.size
   // The orders are what the original wordings mean.
   claim every sign, order in @orders {
     read_sign(@layout, sign, @originals[sign]) == :understood(order)
@@ -23,6 +24,10 @@ pub type Park {
 pub type Flaw = miscounted | unreadable(sign: Int) | unfaithful(sign: Int) | unlawful(sign: Int)
 
 pub fn Park.approve(layout: Layout, originals: List<Wording>, passed: List<Wording>) -> Park {
+  claim if succeeds {
+    result.layout == layout and result.originals == originals and result.passed == passed
+  }
+
   if originals.size != layout.posts.size or passed.size != originals.size { fail Flaw.miscounted }
 
   var orders: List<Order> = []

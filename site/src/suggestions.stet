@@ -1,7 +1,7 @@
 // Words to offer the player, so that nobody has to learn the vocabulary by heart. Nothing here
 // knows the park's orders, since finding the lawful word is the puzzle.
 import ./parser { parse }
-import ./vocabulary { Sense, senses_of }
+import ./vocabulary { Sense, is_known, senses_of }
 
 // The other words in the same row of the vocabulary as the word at `at`.
 pub fn alternatives(words: [Text], at: Int) -> List<Text> {
@@ -29,7 +29,7 @@ pub fn continuation(words: [Text]) -> Continuation {
   completions =
     parsed.expected.flat_map(sense => sense.members()).filter(word => word.starts_with(stray))
   if completions.is_empty() {
-    return Continuation { at, replaces: senses_of(stray).is_empty(), offers: heads }
+    return Continuation { at, replaces: not is_known(stray), offers: heads }
   }
 
   Continuation {

@@ -1,5 +1,5 @@
 // A park as the player has left it so far.
-import ./inspection { Violation, Wording, inspect, is_obedient }
+import ./inspection { Violation, Wording, inspect, is_in_reading_order, is_obedient, is_real }
 import ./order { read_sign }
 import ./park { Park }
 
@@ -29,6 +29,15 @@ pub fn Visit.hang(edit self, sign: Int, words: Wording) -> ignorable Bool {
 }
 
 pub fn Visit.violations(self, sign: Int) -> List<Violation> {
+  require 0 <= sign < @hung.size
+
+  // The tape on a sign is every real violation, once, and nothing else.
+  claim every violation: Violation {
+    result.has(violation) == is_real(violation, @park.orders, sign, @hung[sign])
+  }
+
+  claim is_in_reading_order(result)
+
   inspect(@park.orders, sign, @hung[sign])
 }
 

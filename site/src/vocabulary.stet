@@ -91,6 +91,12 @@ pub fn Sense.value(self, word: Str) -> Int {
 
 pub fn senses_of(word: Str) -> List<Sense> { Sense.all.filter(sense => sense.has(word)) }
 
+pub fn is_known(word: Str) -> Bool {
+  claim result == any sense: Sense { sense.has(word) }
+
+  Sense.all.any(sense => sense.has(word))
+}
+
 const separators = ascii_set(" \t\r\n.,:;!?\"()-")
 const apostrophe = ascii_set("'")
 

@@ -68,7 +68,10 @@ pub fn Meaning.is_same_as(self, other: Meaning) -> Bool {
 
 // What each of a park's wordings means.
 pub fn laws_of(layout: Layout, wordings: [List<Text>]) -> List<Meaning> {
-  List.filled_by(wordings.size, sign => meaning_of(layout, sign, wordings[sign]) else panic("the model can't read a sign"))
+  List.filled_by(
+    wordings.size,
+    sign => meaning_of(layout, sign, wordings[sign]) else panic("the model can't read a sign"),
+  )
 }
 
 // The index of each word that breaks a law, and the sign whose law it is.
