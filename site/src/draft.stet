@@ -38,6 +38,11 @@ pub fn examine(park: Park, sign: Int, text: Str) -> Draft {
 
   claim is_in_reading_order(result.violations)
 
+  // So once a draft is on its sign, the desk cites exactly the tape that's tied there.
+  claim if result.is_faithful() {
+    result.violations == inspect(park.orders, sign, result.words)
+  }
+
   // The inspector praises a wording exactly when the park would take it and tie no tape to it.
   claim (result.verdict == :lawful)
     == (park.is_faithful(sign, result.words)

@@ -16,6 +16,14 @@ pub type Reading =
   | no_such_letter
 
 pub fn read_sign(layout: Layout, sign: Int, words: [Text]) -> Reading {
+  // Only words of the vocabulary are understood, and only a word that's there is blamed.
+  claim match result {
+    :understood(_) | :no_such_letter => every word in words { is_known(word) }
+    :unknown_word(at) => 0 <= at < words.size and not is_known(words[at])
+    :misplaced_word(at) => 0 <= at < words.size and is_known(words[at])
+    :unfinished => true
+  }
+
   parsed = parse(words)
   if parsed.sentences.first() is some(sentence) { return interpret(sentence, layout, sign) }
   if parsed.fitted == words.size { return :unfinished }

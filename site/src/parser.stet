@@ -10,6 +10,12 @@ pub data Token { word: Text, sense: Sense, role: Role }
 
 pub fn says(tokens: [Token], sense: Sense) -> Bool { tokens.any(token => token.sense == sense) }
 
+// The tokens are the first words, one for one, each in a sense that it has in the vocabulary.
+pub spec fn spells(tokens: [Token], words: [Text]) -> Bool {
+  tokens.size <= words.size
+    and every at, token in tokens { token.word == words[at] and token.sense.has(token.word) }
+}
+
 pub data Parse {
   // Every way to read the wording as a whole sentence. The tests look for one that has two
   // meanings.
@@ -20,6 +26,10 @@ pub data Parse {
 }
 
 pub fn parse(words: [Text]) -> Parse {
+  // No word is skipped, moved or made up.
+  claim every tokens in result.sentences { tokens.size == words.size and spells(tokens, words) }
+  claim 0 <= result.fitted <= words.size
+
   var search = Search { words, fitted: 0, expected: [] }
   starts = search.phrase(:order, :command, [[]])
   Parse {
@@ -32,9 +42,18 @@ pub fn parse(words: [Text]) -> Parse {
 // Each method takes the ways in which some of the first words have been read, and returns the ways
 // to carry those on through one more piece of the grammar.
 type Search { words: [Text], fitted: Int, expected: List<Sense> }
+  claim 0 <= @fitted <= @words.size
+
 type Starts = List<List<Token>>
 
+spec fn all_spell(starts: Starts, words: [Text]) -> Bool {
+  every tokens in starts { spells(tokens, words) }
+}
+
 fn Search.phrase(edit self, phrase: Phrase, outer_role: Role, starts: Starts) -> Starts {
+  proved require all_spell(starts, @words)
+  claim @words == old @words and all_spell(result, @words)
+
   role: Role = match phrase {
     :who => :who
     :what | :words => :what
@@ -47,6 +66,9 @@ fn Search.phrase(edit self, phrase: Phrase, outer_role: Role, starts: Starts) ->
 }
 
 fn Search.pattern(edit self, pattern: Pattern, role: Role, starts: Starts) -> Starts {
+  proved require all_spell(starts, @words)
+  claim @words == old @words and all_spell(result, @words)
+
   var current = starts
   for slot in pattern.slots {
     if current.is_empty() { break }
@@ -59,6 +81,9 @@ fn Search.pattern(edit self, pattern: Pattern, role: Role, starts: Starts) -> St
 }
 
 fn Search.choice(edit self, choice: Choice, role: Role, starts: Starts) -> Starts {
+  proved require all_spell(starts, @words)
+  claim @words == old @words and all_spell(result, @words)
+
   match choice {
     :phrase(phrase) => @phrase(phrase, role, starts)
     :word(sense) => @word(sense, role, starts)
@@ -66,6 +91,9 @@ fn Search.choice(edit self, choice: Choice, role: Role, starts: Starts) -> Start
 }
 
 fn Search.word(edit self, sense: Sense, role: Role, starts: Starts) -> Starts {
+  proved require all_spell(starts, @words)
+  claim @words == old @words and all_spell(result, @words)
+
   var found: Starts = []
   for tokens in starts {
     if tokens.size == @fitted { @expected.push(sense) }
