@@ -16,6 +16,7 @@ pub data Draft { words: Wording, violations: List<Violation>, verdict: Verdict }
 pub fn examine(park: Park, sign: Int, text: Str) -> Draft {
   require 0 <= sign < park.size()
 
+  claim terminates
   claim result.words == split_words(text)
 
   // The page hangs a draft that's called faithful, so that has to be just when the park takes it.

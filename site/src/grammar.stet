@@ -1,6 +1,7 @@
 // The sentence patterns. They say which wordings are sentences, and nothing of what those mean.
 import ./vocabulary { Sense }
 
+// A phrase is made only of those that are listed after it, so none leads back to itself.
 pub type Phrase =
   | order
   | who
@@ -16,7 +17,7 @@ pub type Phrase =
   | letter
 
 // In a pattern, a name in capitals is a Phrase, and any other is a row of the vocabulary. A bar
-// separates choices, and brackets mark what may be left out. No phrase leads back to itself.
+// separates choices, and brackets mark what may be left out.
 fn written_patterns(phrase: Phrase) -> List<Text> {
   match phrase {
     :order => [
@@ -78,7 +79,41 @@ pub data Pattern { slots: List<Slot> }
 
 const compiled: List<List<Pattern>> = Phrase.all.map(phrase => compile(phrase))
 
-pub fn Phrase.patterns(self) -> List<Pattern> { compiled[Int(self)] }
+pub fn Phrase.patterns(self) -> List<Pattern> {
+  claim every pattern in result { pattern.depth() < @depth() }
+
+  // The build works this out, and the proof fails if a pattern names an earlier phrase.
+  prove is_layered
+  compiled[Int(self)]
+}
+
+const is_layered: Bool = Phrase.all.all(phrase => {
+  compiled[Int(phrase)].all(pattern => pattern.depth() < phrase.depth())
+})
+
+// No more than this many phrases can be nested in one, counting itself. That's why parsing ends.
+pub fn Phrase.depth(self) -> Int { Phrase.all.size - Int(self) }
+
+pub fn Choice.depth(self) -> Int {
+  match self {
+    :word(_) => 0
+    :phrase(phrase) => phrase.depth()
+  }
+}
+
+pub fn Pattern.depth(self) -> Int {
+  claim result >= 0
+  claim every slot in @slots {
+    every choice in slot.choices { choice.depth() <= result }
+  }
+
+  var deepest = 0
+  for slot in @slots {
+    for choice in slot.choices { deepest = max(deepest, choice.depth()) }
+  }
+
+  deepest
+}
 
 fn compile(phrase: Phrase) -> List<Pattern> {
   written_patterns(phrase).map(text => Pattern { slots: text.words().list().map(compile_slot) })

@@ -24,6 +24,8 @@ pub fn read_sign(layout: Layout, sign: Int, words: [Text]) -> Reading {
     :unfinished => true
   }
 
+  claim terminates
+
   parsed = parse(words)
   if parsed.sentences.first() is some(sentence) { return interpret(sentence, layout, sign) }
   if parsed.fitted == words.size { return :unfinished }

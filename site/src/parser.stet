@@ -53,6 +53,7 @@ spec fn all_spell(starts: Starts, words: [Text]) -> Bool {
 fn Search.phrase(edit self, phrase: Phrase, outer_role: Role, starts: Starts) -> Starts {
   proved require all_spell(starts, @words)
   claim @words == old @words and all_spell(result, @words)
+  decreases (phrase.depth(), 0)
 
   role: Role = match phrase {
     :who => :who
@@ -68,6 +69,7 @@ fn Search.phrase(edit self, phrase: Phrase, outer_role: Role, starts: Starts) ->
 fn Search.pattern(edit self, pattern: Pattern, role: Role, starts: Starts) -> Starts {
   proved require all_spell(starts, @words)
   claim @words == old @words and all_spell(result, @words)
+  decreases (pattern.depth(), 2)
 
   var current = starts
   for slot in pattern.slots {
@@ -83,6 +85,7 @@ fn Search.pattern(edit self, pattern: Pattern, role: Role, starts: Starts) -> St
 fn Search.choice(edit self, choice: Choice, role: Role, starts: Starts) -> Starts {
   proved require all_spell(starts, @words)
   claim @words == old @words and all_spell(result, @words)
+  decreases (choice.depth(), 1)
 
   match choice {
     :phrase(phrase) => @phrase(phrase, role, starts)
