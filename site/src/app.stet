@@ -4,8 +4,12 @@ import ./certificate { Certificate }
 import ./desk/desk { Desk }
 import ./game
 import ./phrasebook/phrasebook { Phrasebook }
+import ./progress { Progress }
 import ./scene/scene { Scene }
 import ./tour { Opening, ParkList, StartOver }
+
+// A park's wordings are only thrown away once the player has said yes.
+claim before Progress.forget(_, _) { dialog.confirm returned true }
 
 // A window that's narrower than this has the park turned on its side.
 const phone_width = 620

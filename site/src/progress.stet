@@ -11,6 +11,16 @@ pub data Progress { last_park: Text = "", wordings: Map<Text, List<Text>> = Map(
 pub Progress is Json
 
 pub fn Progress.visit(self, puzzle: Puzzle) -> Visit {
+  claim result.park == puzzle.park
+
+  // A sign gets its saved wording if that's faithful, and otherwise has its original.
+  claim every sign, words in result.hung {
+    words == match @wordings.get(puzzle.name)?.get(sign) {
+      some(text) if puzzle.park.is_faithful(sign, split_words(text)) => split_words(text)
+      else => puzzle.park.originals[sign]
+    }
+  }
+
   var visit = Visit(puzzle.park)
   saved = @wordings.get(puzzle.name) else return visit
   for sign, text in saved {
@@ -21,9 +31,24 @@ pub fn Progress.visit(self, puzzle: Puzzle) -> Visit {
 }
 
 pub fn Progress.hang(edit self, puzzle: Puzzle, sign: Int, words: Wording) {
+  require 0 <= sign < puzzle.park.size()
+  claim differ_only_in(puzzle, self, old self)
+
   var visit = @visit(puzzle)
   visit.hang(sign, words)
   @wordings[puzzle.name] = visit.hung.map(wording => wording.join(" "))
 }
 
-pub fn Progress.forget(edit self, puzzle: Puzzle) { _ = @wordings.swap_remove(puzzle.name) }
+pub fn Progress.forget(edit self, puzzle: Puzzle) {
+  claim not @wordings.has(puzzle.name)
+  claim differ_only_in(puzzle, self, old self)
+
+  _ = @wordings.swap_remove(puzzle.name)
+}
+
+// No work is lost in any other park.
+spec fn differ_only_in(puzzle: Puzzle, a: Progress, b: Progress) -> Bool {
+  every name: Text {
+    name == puzzle.name or a.wordings.get(name) == b.wordings.get(name)
+  }
+}

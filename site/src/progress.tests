@@ -1,0 +1,36 @@
+import json
+import ./catalog { puzzles }
+
+// With only two parks and three signs, random steps often meet.
+type ParkIndex = Int where 0 <= it < 2
+type SignIndex = Int where 0 <= it < 3
+type Attempt = passed | original | nonsense
+type Step = hang(ParkIndex, SignIndex, Attempt) | forget(ParkIndex) | reload
+
+test "every sign keeps its last faithful wording, until its park is started over" (
+  steps: List<Step>,
+) {
+  var progress = Progress {}
+  var expected = puzzles.map(puzzle => puzzle.park.originals)
+  for step in steps {
+    match step {
+      :hang(at, sign, attempt) => {
+        words = match attempt {
+          :passed => puzzles[at].park.passed[sign]
+          :original => puzzles[at].park.originals[sign]
+          :nonsense => split_words("No Q on me")
+        }
+
+        progress.hang(puzzles[at], sign, words)
+        if attempt != :nonsense { expected[at][sign] = words }
+      }
+      :forget(at) => {
+        progress.forget(puzzles[at])
+        expected[at] = puzzles[at].park.originals
+      }
+      :reload => progress = json.decode<Progress>(json.encode(progress))
+    }
+
+    expect puzzles.map(puzzle => progress.visit(puzzle).hung) == expected
+  }
+}
