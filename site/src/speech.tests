@@ -1,5 +1,9 @@
 import ./catalog { puzzles }
+import ./ban { Feature }
 import ./draft { examine }
+import ./model/dictionary { counting, words_in }
+import ./model/inspector { meaning_of }
+import ./model/spelling { specimens }
 
 // Sign 1 of Welcome Green bans the letter E on sign 2.
 fn verdict_on(text: Str) -> Text {
@@ -46,6 +50,24 @@ test "each rule and each offense has its words" {
     ),
     (Ban { feature: :starts_with('t') }, "the", "no words starting with T", "starts with T"),
     (Ban { feature: :ends_with('e') }, "the", "no words ending in E", "ends in E"),
+    (
+      Ban { feature: :starts_with('s'), is_required: true },
+      "the",
+      "only words starting with S",
+      "doesn’t start with S",
+    ),
+    (
+      Ban { feature: :ends_with('s'), is_required: true },
+      "the",
+      "only words ending in S",
+      "doesn’t end in S",
+    ),
+    (
+      Ban { feature: :double_letter, is_required: true },
+      "the",
+      "only words with double letters",
+      "has no double letter",
+    ),
     (Ban { feature: :double_letter }, "all", "no double letters", "has a double letter"),
     (Ban { feature: :longer_than(4) }, "boards", "no words over 4 letters", "has 6 letters"),
     (
@@ -56,6 +78,39 @@ test "each rule and each offense has its words" {
     ),
   )
   expect rule_text(ban) == rule and offense_text(ban, word) == offense
+}
+
+fn spelled_out(text: Str) -> List<Text> {
+  words_in(text.lower_ascii()).map(word => {
+    counting.first_where(row => row.0 == word.to_int()).map(row => row.1) else word
+  })
+}
+
+// The player goes by these words, and never sees the ban itself.
+test "a rule, as the inspector puts it, bans just the words that get tape" {
+  var features: List<Feature> = [:double_letter]
+  for letter in u8('a')..='z' {
+    features += [:has(letter), :starts_with(letter), :ends_with(letter)]
+  }
+
+  for size in 1..10 { features.push(:longer_than(size)) }
+
+  is_required = each(false, true)
+  for feature in features {
+    ban = Ban { feature, is_required }
+    said = meaning_of(puzzles[0].park.layout, 0, spelled_out("{rule_text(ban)} on me"))
+      else panic("the model can't read {rule_text(ban)}")
+    expect specimens.filter(word => said.banned.describes(word) != ban.forbids(word)) == []
+  }
+}
+
+test audience_text {
+  Audience { signs: [] }                    => "no sign at all"
+  Audience { signs: [4] }                   => "sign 5"
+  Audience { signs: [0, 2] }                => "signs 1 and 3"
+  Audience { signs: [0, 1, 2, 3, 4, 5] }    => "signs 1, 2, 3, 4, 5 and 6"
+  Audience { signs: [1], topic: :numbers }  => "sign 2, if it mentions numbers"
+  Audience { signs: [1, 3], topic: :signs } => "signs 2 and 4, if they mention signs"
 }
 
 test "any text at all gets a verdict" (text: Text) { expect not verdict_on(text).is_empty() }
