@@ -1,4 +1,4 @@
-import test_tabs { BrowserTab, css, open_tab }
+import test_tabs { BrowserTab, css, open_tab, wait }
 
 with test_tabs
 
@@ -23,6 +23,29 @@ test "a ribbon runs from each offending word to the sign that it offends" {
 
   tab.type("Wording", "No E on red signs")
   expect tab.count(css(".ribbon")) == 8 and tab.count(css(".in-front .ribbon")) == 0
+}
+
+// Every word has a piece of tape, and it's the style sheet that ties it on or drops it.
+fn covered_words(tab: BrowserTab) -> List<Text> {
+  wait(1s)
+  words = tab.texts(css("#writing-1 .word"))
+  tapes = tab.bounding_boxes(css("#writing-1 .tape rect"))
+  var covered: List<Text> = []
+  for at, box in tab.bounding_boxes(css("#writing-1 .word text")) {
+    middle = box.y + box.height / 2.0
+    if tapes[at].y < middle < tapes[at].y + tapes[at].height { covered.push(words[at]) }
+  }
+
+  covered
+}
+
+test "in a real browser, tape lies over the words that offend, and falls off the others" {
+  set_time_limit(120s)
+  tab = open_tab("/")
+  tab.set_reduced_motion(true)
+  expect covered_words(tab) == ["ADJACENT", "LETTER"]
+  tab.type("Wording", "No letter E on red signs")
+  expect covered_words(tab) == ["LETTER"]
 }
 
 test "the inspector's face follows the verdict" {
