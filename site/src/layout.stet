@@ -21,5 +21,7 @@ pub data Layout { posts: List<Post>, paths: List<(Int, Int)> }
 
 // Two signs are neighbors if a path joins them.
 pub fn Layout.are_neighbors(self, a: Int, b: Int) -> Bool {
+  claim result == any (from, to) in @paths { (from == a and to == b) or (from == b and to == a) }
+
   @paths.has((a, b)) or @paths.has((b, a))
 }

@@ -48,6 +48,7 @@ test "each way to name signs finds the right ones" {
     ("my neighbors and me", [0, 1, 3]),
     ("signs near me and this sign", [0, 1, 3]),
     ("yellow and blue signs", [1, 4]),
+    ("all the yellow and blue signs", [1, 4]),
     ("all but red signs", [1, 3, 4]),
     ("signs on the lawn except my neighbors", [4]),
   )

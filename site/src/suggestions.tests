@@ -1,3 +1,6 @@
+import random
+import ./model/wordings { babble, crowded_park }
+import ./order { read_sign }
 import ./vocabulary { split_words }
 
 fn offered(text: Str) -> Text {
@@ -14,6 +17,20 @@ test "synonyms follow the sense that a word has in its sentence" {
   expect alternatives(split_words("No words past six letters on me"), 2)
     == ["over", "above", "beyond", "exceeding"]
   expect alternatives(split_words("No E on me"), 0).is_empty()
+}
+
+test "a synonym on offer never changes what a sentence means" {
+  var dice = random.new(5)
+  for _ in 0..100 {
+    words = babble(:order, edit dice)
+    meant = read_sign(crowded_park, 0, words)
+    for at, token in parse(words).sentences[0] {
+      if token.sense.shelf == :series { continue }
+      for other in alternatives(words, at) {
+        expect read_sign(crowded_park, 0, words[..at] + [other] + words[at + 1..]) == meant
+      }
+    }
+  }
 }
 
 test "outside a sentence, a word has the synonyms of all its senses" {

@@ -6,6 +6,12 @@ test "capitals, punctuation and spare spaces are dropped" {
   expect split_words(" ... ").is_empty()
 }
 
+test "any mark parts two words, as a space does" {
+  for mark in " \t\r\n.,:;!?\"()-“”–—…\u{a0}".chars {
+    expect split_words("no{mark}E") == ["no", "e"]
+  }
+}
+
 test "a word that isn't English stays in one piece, so that it can be blamed" {
   expect split_words("don't café 42") == ["don't", "café", "42"]
 }

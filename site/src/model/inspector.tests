@@ -48,6 +48,9 @@ pub fn meaning_of(layout: Layout, sign: Int, wording: [Text]) -> Meaning? {
       if not is_at(words, at, link) { continue }
       (first, second) = (words[opening.size..at], words[at + link.size..])
       (who, what) = if form.has_signs_first { (first, second) } else { (second, first) }
+
+      // "Only E" would mean a sign with no other letter on it.
+      if form.allows and not what.any(word => word is "word" | "words") { continue }
       named = Speaker { layout, sign }.read_signs(who) else continue
       spelling = read_spelling(what) else continue
       return Meaning { named, banned: if form.allows { :anything_but(spelling) } else { spelling } }
