@@ -32,6 +32,7 @@ test "starting over asks first, and only clears the one park" {
   expect tab.is_disabled("Start this park over")
   tab.click("Duck Pond")
   tab.type("Wording", "No N on signs in the pond")
+  reword(tab, 2, "half a thought")
   tab.click("Welcome Green")
   solve_first_park(tab)
   tab.click("Start this park over")
@@ -44,6 +45,8 @@ test "starting over asks first, and only clears the one park" {
   expect tab.value("Wording").starts_with("adjacent")
   tab.click("Duck Pond")
   expect on_board(tab, 1) == "NO N ON SIGNS IN THE POND"
+  tab.click("Sign 2")
+  expect tab.value("Wording") == "half a thought"
 }
 
 test "two tabs share their work, and neither loses a half-written draft" {
@@ -89,6 +92,8 @@ test "every park can be played to the end with the passed wordings" {
     }
 
     expect gates(tab) == "OPEN" and tab.count(css(".ribbon")) == 0
+    expect tab.texts(css("#certificate small"))
+      == List<Text>.filled(puzzle.park.size(), "Word for word what the inspector had on file.")
     expect tab.count(css("nav .open")) == at + 1
     expect tab.is_visible("Every park is open!") == (at == puzzles.size - 1)
     if at < puzzles.size - 1 { tab.click("Next park") }

@@ -139,6 +139,17 @@ test "a long wording has tape to its last word, on the sign and on the desk" {
   reword(tab, 5, long_winded)
   expect_sign(tab, park, 4, words)
   expect_desk(tab, park, 4, words)
+  expect tab.has_text(css("#verdict"), "but {taped_words(park, 4, words).size} words break the law")
+
+  // The same ribbons run behind the boards once another sign is chosen.
+  paths = List.filled_by(
+    expected.size,
+    at => tab.attribute(css(".in-front .ribbon:nth-child({at + 1})"), "d") else "",
+  )
+  tab.click("Sign 1")
+  for path in paths {
+    expect tab.count(css(".ribbons:not(.in-front) .ribbon[d='{path}']")) == 1
+  }
 }
 
 test "a draft that's refused is cited on the desk, while its sign keeps its own tape" {

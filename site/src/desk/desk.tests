@@ -22,3 +22,11 @@ test "one sign's hint gives nothing away about the next" {
   tab.click(each("Sign 2", "Duck Pond"))
   expect tab.count(css("#hint")) == 0
 }
+
+test "each sign has its own advice" {
+  (sign, advice) = each(("Sign 1", "Press a word that has tape"), ("Sign 3", "has to obey itself"))
+  tab = open_tab("/")
+  tab.click(sign)
+  tab.click("Hint")
+  expect tab.has_text(css("#hint"), advice)
+}
