@@ -107,3 +107,13 @@ test "pressing and typing at random never breaks the page" {
   tab.run_random_steps(80)
   expect tab.count(css(".board")) >= 3 and tab.count(css("#verdict")) == 1
 }
+
+// A later version may know more words, while a tab of this one is still open.
+test "rewording one sign doesn't erase a saved wording of another that can't be read here" {
+  tab = open_blank_tab()
+  tab.store(:local, "park-of-signs", `{"wordings": {"Welcome Green": ["no e on cherry signs"]}}`)
+  tab.visit("/")
+  reword(tab, 2, "Ban long words on any sign")
+  expect on_board(tab, 1) == first_original
+  expect (tab.stored(:local, "park-of-signs") else "").contains("no e on cherry signs")
+}
