@@ -30,9 +30,24 @@ pub fn Progress.visit(self, puzzle: Puzzle) -> Visit {
   visit
 }
 
+// This is blank for a sign that has never been reworded.
+fn Progress.saved_text(self, puzzle: Puzzle, sign: Int) -> Text {
+  @wordings.get(puzzle.name)?.get(sign) else ""
+}
+
 pub fn Progress.hang(edit self, puzzle: Puzzle, sign: Int, words: Wording) {
   require 0 <= sign < puzzle.park.size()
   claim differ_only_in(puzzle, self, old self)
+
+  // A faithful wording is saved. No other text changes, even one that this build can't read.
+  claim every other: Int {
+    @saved_text(puzzle, other)
+      == if other == sign and puzzle.park.is_faithful(sign, words) {
+        words.join(" ")
+      } else {
+        old @saved_text(puzzle, other)
+      }
+  }
 
   var visit = @visit(puzzle)
   visit.hang(sign, words)
