@@ -49,9 +49,10 @@ pub fn Progress.hang(edit self, puzzle: Puzzle, sign: Int, words: Wording) {
       }
   }
 
-  var visit = @visit(puzzle)
-  visit.hang(sign, words)
-  @wordings[puzzle.name] = visit.hung.map(wording => wording.join(" "))
+  if not puzzle.park.is_faithful(sign, words) { return }
+  edit texts = @wordings.get_or_insert(puzzle.name, [])
+  if texts.size <= sign { texts.grow_by(sign + 1 - texts.size, "") }
+  texts[sign] = words.join(" ")
 }
 
 pub fn Progress.forget(edit self, puzzle: Puzzle) {
