@@ -117,3 +117,19 @@ test "rewording one sign doesn't erase a saved wording of another that can't be 
   expect on_board(tab, 1) == first_original
   expect (tab.stored(:local, "park-of-signs") else "").contains("no e on cherry signs")
 }
+
+test "trying another wording on a lawful sign doesn't lose the lawful one" {
+  tab = open_tab("/")
+  solve_first_park(tab)
+
+  // This is the wrong order, but as it's typed its first six words go up on the sign.
+  reword(tab, 1, "No letter E on red signs in the pond")
+  expect on_board(tab, 1) == "NO LETTER E ON RED SIGNS" and gates(tab) == "CLOSED"
+  expect (tab.stored(:local, "park-of-signs") else "").contains("no e on red signs")
+
+  if each(false, true) { tab.reload() }
+  tab.click("Back to my lawful wording")
+  expect on_board(tab, 1) == "NO E ON RED SIGNS" and gates(tab) == "OPEN"
+  expect tab.value("Wording") == "no e on red signs "
+  expect not tab.is_visible("Back to my lawful wording")
+}
