@@ -1,7 +1,8 @@
 // What's kept between visits. It's only text, which is inspected again as it's loaded, so nothing
 // in the browser's storage can change an order or open a gate.
 import json { Json }
-import ./inspection { Wording }
+import ./inspection { Wording, inspect, is_obedient }
+import ./park { Park }
 import ./puzzle { Puzzle }
 import ./visit { Visit }
 import ./vocabulary { split_words }
@@ -35,6 +36,28 @@ fn Progress.saved_text(self, puzzle: Puzzle, sign: Int) -> Text {
   @wordings.get(puzzle.name)?.get(sign) else ""
 }
 
+// What the sign said when it was last lawful.
+pub fn Progress.solution(self, puzzle: Puzzle, sign: Int) -> Wording? {
+  require 0 <= sign < puzzle.park.size()
+
+  if_lawful(puzzle.park, sign, @saved_text(puzzle, sign))
+}
+
+fn if_lawful(park: Park, sign: Int, text: Str) -> Wording? {
+  require 0 <= sign < park.size()
+
+  spec is_lawful =
+    park.is_faithful(sign, split_words(text)) and is_obedient(park.orders, sign, split_words(text))
+  claim result == if is_lawful { some(split_words(text)) } else { none }
+
+  words = split_words(text)
+  if park.is_faithful(sign, words) and inspect(park.orders, sign, words).is_empty() {
+    words
+  } else {
+    none
+  }
+}
+
 pub fn Progress.hang(edit self, puzzle: Puzzle, sign: Int, words: Wording) {
   require 0 <= sign < puzzle.park.size()
   claim differ_only_in(puzzle, self, old self)
@@ -47,6 +70,14 @@ pub fn Progress.hang(edit self, puzzle: Puzzle, sign: Int, words: Wording) {
       } else {
         old @saved_text(puzzle, other)
       }
+  }
+
+  // Whatever goes up, a solution is only ever replaced by another.
+  claim every other in 0..puzzle.park.size() {
+    @solution(puzzle, other) == match if_lawful(puzzle.park, other, @saved_text(puzzle, other)) {
+      some(lawful) => some(lawful)
+      none => old @solution(puzzle, other)
+    }
   }
 
   if not puzzle.park.is_faithful(sign, words) { return }
