@@ -19,6 +19,7 @@ pub live puzzle = puzzles[@park]
 pub live visit = @store.value.visit(@puzzle)
 pub live text: Text = @drafts.get((@park, @sign)) else field_text(@visit.hung[@sign])
 pub live draft = examine(@puzzle.park, @sign, @text)
+pub live solution = @store.value.solution(@puzzle, @sign)
 pub live open_parks = puzzles.map(it => @store.value.visit(it).are_gates_open())
 
 // The next sign that still has tape on it, and the next park that's still shut.

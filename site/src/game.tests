@@ -133,3 +133,17 @@ test "trying another wording on a lawful sign doesn't lose the lawful one" {
   expect tab.value("Wording") == "no e on red signs "
   expect not tab.is_visible("Back to my lawful wording")
 }
+
+test "a lawful wording is only offered back on its own sign, and not after starting over" {
+  tab = open_tab("/")
+  reword(tab, 2, "Ban long words on any sign")
+  tab.type("Wording", "Ban huge words on any sign")
+  expect tab.is_visible("Back to my lawful wording")
+  tab.click("Sign 1")
+  expect not tab.is_visible("Back to my lawful wording")
+
+  tab.click("Start this park over")
+  tab.click("Start over")
+  tab.click("Sign 2")
+  expect not tab.is_visible("Back to my lawful wording")
+}

@@ -7,8 +7,14 @@ import ./puzzle { Puzzle }
 import ./visit { Visit }
 import ./vocabulary { split_words }
 
-// Parks are known by their names.
-pub data Progress { last_park: Text = "", wordings: Map<Text, List<Text>> = Map() }
+// Parks are known by their names, and a sign by its park and its index.
+pub data Progress {
+  last_park: Text = "",
+  wordings: Map<Text, List<Text>> = Map(),
+  // The last lawful wording that was taken down from each sign.
+  taken_down: Map<(Text, Int), Text> = Map(),
+}
+
 pub Progress is Json
 
 pub fn Progress.visit(self, puzzle: Puzzle) -> Visit {
@@ -40,7 +46,8 @@ fn Progress.saved_text(self, puzzle: Puzzle, sign: Int) -> Text {
 pub fn Progress.solution(self, puzzle: Puzzle, sign: Int) -> Wording? {
   require 0 <= sign < puzzle.park.size()
 
-  if_lawful(puzzle.park, sign, @saved_text(puzzle, sign))
+  if if_lawful(puzzle.park, sign, @saved_text(puzzle, sign)) is some(words) { return words }
+  if_lawful(puzzle.park, sign, try @taken_down.get((puzzle.name, sign)))
 }
 
 fn if_lawful(park: Park, sign: Int, text: Str) -> Wording? {
@@ -74,13 +81,21 @@ pub fn Progress.hang(edit self, puzzle: Puzzle, sign: Int, words: Wording) {
 
   // Whatever goes up, a solution is only ever replaced by another.
   claim every other in 0..puzzle.park.size() {
-    @solution(puzzle, other) == match if_lawful(puzzle.park, other, @saved_text(puzzle, other)) {
-      some(lawful) => some(lawful)
-      none => old @solution(puzzle, other)
+    if (old self).solution(puzzle, other) returns earlier {
+      if @solution(puzzle, other) returns now {
+        now == match if_lawful(puzzle.park, other, @saved_text(puzzle, other)) {
+          some(lawful) => some(lawful)
+          none => earlier
+        }
+      }
     }
   }
 
   if not puzzle.park.is_faithful(sign, words) { return }
+
+  before = copy @saved_text(puzzle, sign)
+  if if_lawful(puzzle.park, sign, before) is not none { @taken_down[(puzzle.name, sign)] = before }
+
   edit texts = @wordings.get_or_insert(puzzle.name, [])
   if texts.size <= sign { texts.grow_by(sign + 1 - texts.size, "") }
   texts[sign] = words.join(" ")
@@ -88,14 +103,20 @@ pub fn Progress.hang(edit self, puzzle: Puzzle, sign: Int, words: Wording) {
 
 pub fn Progress.forget(edit self, puzzle: Puzzle) {
   claim not @wordings.has(puzzle.name)
+  claim every sign: Int { not @taken_down.has((puzzle.name, sign)) }
   claim differ_only_in(puzzle, self, old self)
 
   _ = @wordings.swap_remove(puzzle.name)
+  @taken_down.retain((place, _) => place.0 != puzzle.name)
 }
 
 // No work is lost in any other park.
 spec fn differ_only_in(puzzle: Puzzle, a: Progress, b: Progress) -> Bool {
   every name: Text {
-    name == puzzle.name or a.wordings.get(name) == b.wordings.get(name)
+    if name != puzzle.name {
+      a.wordings.get(name) == b.wordings.get(name) and every sign: Int {
+        a.taken_down.get((name, sign)) == b.taken_down.get((name, sign))
+      }
+    }
   }
 }

@@ -7,11 +7,12 @@ type SignIndex = Int where 0 <= it < 3
 type Attempt = passed | original | nonsense
 type Step = hang(ParkIndex, SignIndex, Attempt) | forget(ParkIndex) | reload
 
-test "every sign keeps its last faithful wording, until its park is started over" (
+test "every sign keeps its last faithful wording and its solution, until its park is started over" (
   steps: List<Step>,
 ) {
   var progress = Progress {}
   var expected = puzzles.map(puzzle => puzzle.park.originals)
+  var solved = Set<(Int, Int)>()
   for step in steps {
     match step {
       :hang(at, sign, attempt) => {
@@ -23,14 +24,23 @@ test "every sign keeps its last faithful wording, until its park is started over
 
         progress.hang(puzzles[at], sign, words)
         if attempt != :nonsense { expected[at][sign] = words }
+        if attempt == :passed { solved.add((at, sign)) }
       }
       :forget(at) => {
         progress.forget(puzzles[at])
         expected[at] = puzzles[at].park.originals
+        solved.retain(place => place.0 != at)
       }
       :reload => progress = json.decode<Progress>(json.encode(progress))
     }
 
     expect puzzles.map(puzzle => progress.visit(puzzle).hung) == expected
+  }
+
+  for at, puzzle in puzzles[..2] {
+    for sign, passed in puzzle.park.passed {
+      expect progress.solution(puzzle, sign)
+        == if solved.has((at, sign)) { some(passed) } else { none }
+    }
   }
 }

@@ -51,6 +51,12 @@ view Actions() {
         "Back to what’s on the sign"
       </button>
     }
+    if game.solution is some(solution) and solution != game.visit.hung[game.sign] {
+      <button class="ghost small" on.click={game.write_words(solution)}>
+        <Icon name={icons.undo_2}/>
+        "Back to my lawful wording"
+      </button>
+    }
     if game.draft.verdict == :lawful and game.next_sign is not none {
       <button class="primary" on.click={go_to_next_sign()}>
         "Next sign"
