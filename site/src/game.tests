@@ -147,3 +147,11 @@ test "a lawful wording is only offered back on its own sign, and not after start
   tab.click("Sign 2")
   expect not tab.is_visible("Back to my lawful wording")
 }
+
+test "a half-written draft outlasts a reload" {
+  tab = open_tab("/")
+  reword(tab, 3, "No twin runes on signs about")
+  tab.reload()
+  tab.click("Sign 3")
+  expect tab.value("Wording") == "No twin runes on signs about"
+}
