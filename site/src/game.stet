@@ -3,7 +3,6 @@ import storage
 import ./catalog { puzzles }
 import ./draft { examine }
 import ./progress { Progress }
-import ./vocabulary { split_words }
 
 live store = storage.slot("park-of-signs", Progress {}, on.outside_change: drop_stale_drafts())
 
@@ -11,16 +10,23 @@ live store = storage.slot("park-of-signs", Progress {}, on.outside_change: drop_
 pub var park: Int = puzzles.find_where(it => it.name == @store.value.last_park) else 0
 pub var sign = 0
 
-// What's in the field for each park and sign. A sign keeps its last faithful wording while its
-// draft is anything else, and a draft is kept while the player looks at other signs.
+// What has been typed in this tab, for each park and sign. It comes before the saved draft, so that
+// another tab can't overwrite it.
 var drafts = Map<(Int, Int), Text>()
 
+// A draft is saved at every keystroke, and that needn't have all the parks inspected again.
+live signs = Progress { wordings: @store.value.wordings }
+
 pub live puzzle = puzzles[@park]
-pub live visit = @store.value.visit(@puzzle)
-pub live text: Text = @drafts.get((@park, @sign)) else field_text(@visit.hung[@sign])
+pub live visit = @signs.visit(@puzzle)
+
+pub live text: Text = @drafts.get((@park, @sign))
+  else @store.value.draft(@puzzle, @sign)
+  else field_text(@visit.hung[@sign])
+
 pub live draft = examine(@puzzle.park, @sign, @text)
 pub live solution = @store.value.solution(@puzzle, @sign)
-pub live open_parks = puzzles.map(it => @store.value.visit(it).are_gates_open())
+pub live open_parks = puzzles.map(it => @signs.visit(it).are_gates_open())
 
 // The next sign that still has tape on it, and the next park that's still shut.
 pub live next_sign =
@@ -45,15 +51,18 @@ pub fn enter_park(chosen: Int) {
 pub fn select_sign(chosen: Int) { @sign = chosen }
 
 pub fn write(new_text: Str) {
-  @drafts[(@park, @sign)] = new_text
-  if not @draft.is_faithful() { return }
-  (here, chosen, words) = (@park, @sign, split_words(new_text))
-  @store.change(it => it.hang(puzzles[here], chosen, words))
+  (here, chosen) = (@park, @sign)
+  @drafts[(here, chosen)] = new_text
+  @store.change(it => it.write(puzzles[here], chosen, new_text))
 }
 
 pub fn write_words(words: [Text]) { write(field_text(words)) }
 
-pub fn discard_draft() { _ = @drafts.swap_remove((@park, @sign)) }
+pub fn discard_draft() {
+  (here, chosen) = (@park, @sign)
+  _ = @drafts.swap_remove((here, chosen))
+  @store.change(it => it.discard_draft(puzzles[here], chosen))
+}
 
 pub fn start_park_over() {
   here = @park

@@ -155,3 +155,38 @@ test "a half-written draft outlasts a reload" {
   tab.click("Sign 3")
   expect tab.value("Wording") == "No twin runes on signs about"
 }
+
+test "a draft that was discarded, or finished, doesn't come back at a reload" {
+  tab = open_tab("/")
+  reword(tab, 1, "No E on")
+  tab.click("Back to what’s on the sign")
+  reword(tab, 2, "Ban long words on any sign")
+  tab.reload()
+  expect tab.value("Wording") == "adjacent signs must never use the letter e "
+  tab.click("Sign 2")
+  expect tab.value("Wording") == "ban long words on any sign "
+}
+
+test "two tabs that draft the same sign each keep their own, and the later one is saved" {
+  (left, right) = (open_tab("/"), open_tab("/"))
+  left.type("Wording", "No E")
+  expect right.value("Wording") == "No E"
+  right.type("Wording", "Ban E")
+  expect left.value("Wording") == "No E" and right.value("Wording") == "Ban E"
+  expect open_tab("/").value("Wording") == "Ban E"
+}
+
+test "a saved draft or solution that cheats isn't taken at its word" {
+  tab = open_blank_tab()
+  tab.store(
+    :local,
+    "park-of-signs",
+    `{"drafts": [[["Welcome Green", 0], "No E on red signs"], [["Welcome Green", 1], "Ban"]],`
+      + `"taken_down": [[["Welcome Green", 0], "No letter E on red signs"]]}`,
+  )
+  tab.visit("/")
+  expect tab.value("Wording").starts_with("adjacent") and on_board(tab, 1) == first_original
+  expect not tab.is_visible("Back to my lawful wording")
+  tab.click("Sign 2")
+  expect tab.value("Wording") == "Ban"
+}

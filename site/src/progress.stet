@@ -13,6 +13,8 @@ pub data Progress {
   wordings: Map<Text, List<Text>> = Map(),
   // The last lawful wording that was taken down from each sign.
   taken_down: Map<(Text, Int), Text> = Map(),
+  // What was left on the desk because it doesn't give its sign's order.
+  drafts: Map<(Text, Int), Text> = Map(),
 }
 
 pub Progress is Json
@@ -65,18 +67,34 @@ fn if_lawful(park: Park, sign: Int, text: Str) -> Wording? {
   }
 }
 
-pub fn Progress.hang(edit self, puzzle: Puzzle, sign: Int, words: Wording) {
+// A saved draft that gives the right order is left out, or the desk would pass a wording that never
+// went up.
+pub fn Progress.draft(self, puzzle: Puzzle, sign: Int) -> Text? {
+  require 0 <= sign < puzzle.park.size()
+
+  text = try @drafts.get((puzzle.name, sign))
+  if puzzle.park.is_faithful(sign, split_words(text)) { none } else { text }
+}
+
+pub fn Progress.write(edit self, puzzle: Puzzle, sign: Int, text: Str) {
   require 0 <= sign < puzzle.park.size()
   claim differ_only_in(puzzle, self, old self)
 
   // A faithful wording is saved. No other text changes, even one that this build can't read.
+  spec is_faithful = puzzle.park.is_faithful(sign, split_words(text))
   claim every other: Int {
     @saved_text(puzzle, other)
-      == if other == sign and puzzle.park.is_faithful(sign, words) {
-        words.join(" ")
+      == if other == sign and is_faithful {
+        split_words(text).join(" ")
       } else {
         old @saved_text(puzzle, other)
       }
+  }
+
+  // Anything else becomes this sign's draft, and no other sign's.
+  claim @draft(puzzle, sign) == if is_faithful { none } else { some(text) }
+  claim every other: Int {
+    other == sign or @drafts.get((puzzle.name, other)) == (old @drafts).get((puzzle.name, other))
   }
 
   // Whatever goes up, a solution is only ever replaced by another.
@@ -91,8 +109,13 @@ pub fn Progress.hang(edit self, puzzle: Puzzle, sign: Int, words: Wording) {
     }
   }
 
-  if not puzzle.park.is_faithful(sign, words) { return }
+  words = split_words(text)
+  if not puzzle.park.is_faithful(sign, words) {
+    @drafts[(puzzle.name, sign)] = text
+    return
+  }
 
+  @discard_draft(puzzle, sign)
   before = copy @saved_text(puzzle, sign)
   if if_lawful(puzzle.park, sign, before) is not none { @taken_down[(puzzle.name, sign)] = before }
 
@@ -101,13 +124,26 @@ pub fn Progress.hang(edit self, puzzle: Puzzle, sign: Int, words: Wording) {
   texts[sign] = words.join(" ")
 }
 
+pub fn Progress.discard_draft(edit self, puzzle: Puzzle, sign: Int) {
+  claim identical(self, Progress { ..old self, drafts: @drafts })
+  claim every place: (Text, Int) {
+    @drafts.get(place) == if place == (puzzle.name, sign) { none } else { (old @drafts).get(place) }
+  }
+
+  _ = @drafts.swap_remove((puzzle.name, sign))
+}
+
 pub fn Progress.forget(edit self, puzzle: Puzzle) {
   claim not @wordings.has(puzzle.name)
-  claim every sign: Int { not @taken_down.has((puzzle.name, sign)) }
+  claim every sign: Int {
+    not @taken_down.has((puzzle.name, sign)) and not @drafts.has((puzzle.name, sign))
+  }
+
   claim differ_only_in(puzzle, self, old self)
 
   _ = @wordings.swap_remove(puzzle.name)
   @taken_down.retain((place, _) => place.0 != puzzle.name)
+  @drafts.retain((place, _) => place.0 != puzzle.name)
 }
 
 // No work is lost in any other park.
@@ -116,6 +152,7 @@ spec fn differ_only_in(puzzle: Puzzle, a: Progress, b: Progress) -> Bool {
     if name != puzzle.name {
       a.wordings.get(name) == b.wordings.get(name) and every sign: Int {
         a.taken_down.get((name, sign)) == b.taken_down.get((name, sign))
+          and a.drafts.get((name, sign)) == b.drafts.get((name, sign))
       }
     }
   }

@@ -22,7 +22,7 @@ test "every sign keeps its last faithful wording and its solution, until its par
           :nonsense => split_words("No Q on me")
         }
 
-        progress.hang(puzzles[at], sign, words)
+        progress.write(puzzles[at], sign, words.join(" "))
         if attempt != :nonsense { expected[at][sign] = words }
         if attempt == :passed { solved.add((at, sign)) }
       }

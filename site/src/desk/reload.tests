@@ -1,14 +1,12 @@
 // Plays at random beside a plain list of what the player last left in each sign's field.
+import random
 import test_tabs { BrowserTab, open_tab }
 import ../catalog { puzzles }
 import ../vocabulary { split_words }
 
 with test_tabs
 
-// With only two parks and two signs, random steps often meet.
-type Index = Int where 0 <= it < 2
 type Attempt = passed | original | other_order | unfinished | unknown_word | blank
-type Step = write(park: Index, sign: Index, Attempt) | start_over(park: Index) | reload | reopen
 
 fn text_of(attempt: Attempt, park: Int, sign: Int) -> Text {
   match attempt {
@@ -26,36 +24,33 @@ fn choose(tab: BrowserTab, park: Int, sign: Int) {
   tab.click("Sign {sign + 1}")
 }
 
-test "every field keeps what was written in it, until its park is started over" (steps: [Step; 5]) {
+test "every field keeps what was written in it, until its park is started over" {
   set_time_limit(180s)
+  var dice = random.new(each(0..6))
   var tab = open_tab("/")
   var expected = puzzles.map(puzzle => puzzle.park.originals)
-  for step in steps {
-    match step {
-      :write(park, sign, attempt) => {
-        choose(tab, park, sign)
-        tab.type("Wording", text_of(attempt, park, sign))
-        expected[park][sign] = split_words(text_of(attempt, park, sign))
+  for _ in 0..30 {
+    // With only two parks and two signs, the steps often meet.
+    (park, sign) = (dice.below(2), dice.below(2))
+    choose(tab, park, sign)
+    expect split_words(tab.value("Wording")) == expected[park][sign]
+
+    match dice.below(8) {
+      0 => tab.reload()
+      1 => {
+        tab.close()
+        tab = open_tab("/")
       }
-      :start_over(park) => {
-        choose(tab, park, 0)
-        if tab.is_disabled("Start this park over") { continue }
+      2 if not tab.is_disabled("Start this park over") => {
         tab.click("Start this park over")
         tab.click("Start over")
         expected[park] = puzzles[park].park.originals
       }
-      :reload => tab.reload()
-      :reopen => {
-        tab.close()
-        tab = open_tab("/")
+      else => {
+        text = text_of(Attempt.all[dice.below(Attempt.all.size)], park, sign)
+        tab.type("Wording", text)
+        expected[park][sign] = split_words(text)
       }
-    }
-  }
-
-  for park in 0..2 {
-    for sign in 0..2 {
-      choose(tab, park, sign)
-      expect split_words(tab.value("Wording")) == expected[park][sign]
     }
   }
 }
