@@ -57,3 +57,13 @@ test "the synonyms close on a second press, on Escape, on typing and on changing
 
   expect tray(tab) == ""
 }
+
+test "putting a word back doesn't take away the one after it" {
+  tab = open_tab("/")
+  tab.type("Wording", "Red signs must avoid S")
+  tab.click("Change avoid")
+  tab.click("Remove")
+  expect tray(tab) == "not use avoid only"
+  tab.click(css(".offer", text: "avoid"))
+  expect tab.value("Wording") == "red signs must avoid s "
+}
