@@ -64,3 +64,25 @@ test "taking offers one after another never leads to a word that doesn't fit" (p
     expect parse(words).fitted == words.size
   }
 }
+
+test "where a sentence stumbles for want of a word, an offer puts one back and loses nothing" {
+  set_time_limit(120s)
+  var dice = random.new(6)
+  for _ in 0..300 {
+    words = babble(:order, edit dice)
+    for at in 0..words.size {
+      rest = words[..at] + words[at + 1..]
+      next = continuation(rest)
+      if next.at != at { continue }
+
+      is_mended = next.offers.any(offer => {
+        mended = next.apply(rest, offer.word)
+        mended == words[..at] + [offer.word] + words[at + 1..]
+          and not parse(mended).sentences.is_empty()
+      })
+
+      stuck = if is_mended { "" } else { rest.join(" ") }
+      expect stuck == ""
+    }
+  }
+}
