@@ -20,7 +20,8 @@ pub data Offer { key word: Text, series_end: Text? = none }
 // Words that would fit at index `at`, either in place of the word that's there or in front of it.
 pub data Continuation { at: Int, replaces: Bool, offers: List<Offer> }
 
-pub fn continuation(words: [Text]) -> Continuation {
+// `is_mid_word` says that the last word may not be all there yet.
+pub fn continuation(words: [Text], is_mid_word: Bool = false) -> Continuation {
   parsed = parse(words)
   at = parsed.fitted
   heads = parsed.expected.map(offer_for)
@@ -28,7 +29,8 @@ pub fn continuation(words: [Text]) -> Continuation {
 
   completions =
     parsed.expected.flat_map(sense => sense.members()).filter(word => word.starts_with(stray))
-  if completions.is_empty() {
+  is_being_typed = is_mid_word and at == words.size - 1
+  if completions.is_empty() or (not is_being_typed and stands_as_it_is(words, at, heads)) {
     return Continuation { at, replaces: not is_known(stray), offers: heads }
   }
 
@@ -37,6 +39,13 @@ pub fn continuation(words: [Text]) -> Continuation {
     replaces: true,
     offers: without_repeats(completions).map(word => Offer { word }),
   }
+}
+
+// A word that doesn't fit may begin a longer one by chance, as S begins "skip". It's taken to be
+// whole if it's a letter, or if it would fit with one of the offers in front of it.
+fn stands_as_it_is(words: [Text], at: Int, offers: [Offer]) -> Bool {
+  Sense.alphabet.has(words[at])
+    or offers.any(offer => parse(words[..at] + [offer.word, words[at]]).fitted == at + 2)
 }
 
 pub fn Continuation.apply(self, words: [Text], word: Text) -> List<Text> {

@@ -50,6 +50,12 @@ test "a half-typed word is completed" {
   expect accept("No E on red pla", "plaques") == "no e on red plaques"
 }
 
+test "a whole word is only lengthened if nothing in front of it would help" {
+  expect accept("Red sign must avoid E", "signs") == "red signs must avoid e"
+  expect accept("Sign must avoid E", "each") == "each sign must avoid e"
+  expect accept("Signs must use O", "only") == "signs must use only o"
+}
+
 test "an unknown word is replaced, and a misplaced one is kept" {
   expect accept("Red signs must eschew E", "avoid") == "red signs must avoid e"
   expect accept("No E red signs", "on") == "no e on red signs"

@@ -9,7 +9,7 @@ import ./brief { Number }
 // The tile that was pressed. It's open only for as long as the words stay the same.
 data Pick { at: Int, words: List<Text> }
 
-pub view Tiles(park: Park, draft: Draft, on.change: List<Text>) {
+pub view Tiles(park: Park, draft: Draft, is_mid_word: Bool, on.change: List<Text>) {
   var pick: Pick? = none
   live open_at: Int? = if @pick is some(pick) and pick.words == draft.words {
     pick.at
@@ -17,7 +17,7 @@ pub view Tiles(park: Park, draft: Draft, on.change: List<Text>) {
     none
   }
 
-  live next = continuation(draft.words)
+  live next = continuation(draft.words, is_mid_word: is_mid_word)
 
   fn toggle(at: Int) {
     @pick = if @open_at == at { none } else { Pick { at, words: draft.words } }

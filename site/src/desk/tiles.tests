@@ -67,3 +67,11 @@ test "putting a word back doesn't take away the one after it" {
   tab.click(css(".offer", text: "avoid"))
   expect tab.value("Wording") == "red signs must avoid s "
 }
+
+test "a letter that has just been typed is still completed" {
+  tab = open_tab("/")
+  tab.type("Wording", "Red signs must s")
+  expect tray(tab) == "show skip shun solely"
+  tab.click(css(".offer", text: "skip"))
+  expect tab.value("Wording") == "red signs must skip "
+}
