@@ -24,7 +24,13 @@ pub view Desk(children: view()) {
       on.input={game.write(value)}
       on.keydown.enter.prevent={if game.draft.verdict == :lawful { go_to_next_sign() }}
     ></textarea>
-    <Tiles key={game.sign} park={@park} draft={game.draft} is_mid_word={not game.text.ends_with(" ")} on.change={game.write_words(value)}/>
+    <Tiles
+      key={game.sign}
+      park={@park}
+      draft={game.draft}
+      is_mid_word={not game.text.ends_with(" ")}
+      on.change={game.write_words(value)}
+    />
     <Remark park={@park} sign={game.sign} draft={game.draft}/>
     children()
     <Actions key={game.sign}/>

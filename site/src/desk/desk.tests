@@ -1,4 +1,5 @@
 import test_tabs { css, open_tab }
+import ../helpers { tray }
 
 with test_tabs
 
@@ -29,4 +30,18 @@ test "each sign has its own advice" {
   tab.click(sign)
   tab.click("Hint")
   expect tab.has_text(css("#hint"), advice)
+}
+
+test "the last sign's hint doesn't promise that synonyms will do" {
+  tab = open_tab("/")
+  tab.click("The Royal Park")
+  tab.click("Sign 6")
+  tab.click("Change may")
+  expect tray(tab) == "can"
+  tab.click(css(".offer", text: "can"))
+  expect tab.texts(css("#citations li")).has("CAN offends sign 5: it has the letter A.")
+
+  tab.click("Hint")
+  expect not tab.has_text(css("#hint"), "synonyms will settle")
+  expect tab.has_text(css("#hint"), "“May”")
 }
