@@ -61,3 +61,14 @@ test "synonyms are enough for the first park, and for no other" {
     expect (puzzle.name, is_easy) == (puzzle.name, at == 0)
   }
 }
+
+test "a hint only sends the player to synonyms where they're enough, unless it says nearly" {
+  for puzzle in puzzles {
+    for sign, hint in puzzle.hints {
+      if not hint.lower_ascii().contains("synonyms") { continue }
+      is_true = yields_to_synonyms(puzzle.park, sign) != hint.contains("nearly")
+      misleading = if is_true { "" } else { hint }
+      expect misleading == ""
+    }
+  }
+}
