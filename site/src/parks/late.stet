@@ -160,7 +160,7 @@ pub fn royal_park() -> Puzzle {
         post: Post { color: :blue, ground: :lawn, column: 4, row: 2 },
         original: "Placards among the flowers may never display the letter O",
         passed: "Signs in the roses must not use O",
-        hint: "After all that, here’s one that synonyms will settle.",
+        hint: "After all that, here’s one that synonyms will nearly settle. “May” has to give way to “must”.",
       },
     ],
   )
