@@ -12,6 +12,22 @@ test "any mark parts two words, as a space does" {
   }
 }
 
+test "brackets, other countries' marks and odd spaces don't count either" {
+  for mark in "[]\{}*_«»„‹›¡¿。，‐‑\u{2009}\u{202f}\u{3000}".chars {
+    expect split_words("no{mark}E{mark}") == ["no", "e"]
+  }
+}
+
+// Pasted text may have a soft hyphen, or a space of no width.
+test "a character that can't be seen is ignored" {
+  expect split_words("\u{feff}no E\u{200b} on neigh\u{ad}bors") == ["no", "e", "on", "neighbors"]
+}
+
+// Without it, "nearby & red signs" would be read as just the red ones that are nearby.
+test "a mark that stands for a word isn't dropped" {
+  expect split_words("nearby & red/blue + me") == ["nearby", "&", "red/blue", "+", "me"]
+}
+
 test "a word that isn't English stays in one piece, so that it can be blamed" {
   expect split_words("don't café 42") == ["don't", "café", "42"]
 }
