@@ -1,4 +1,5 @@
 // Every word that the inspector knows, in rows of synonyms.
+import unicode
 
 // The phrasebook keeps each row on one of these shelves.
 pub type Shelf = bossing | signs | spelling | series
@@ -97,20 +98,31 @@ pub fn is_known(word: Str) -> Bool {
   Sense.all.any(sense => sense.has(word))
 }
 
-const separators = ascii_set(" \t\r\n.,:;!?\"()-")
 const apostrophe = ascii_set("'")
 
 // The inspector pays no attention to capitals or punctuation.
 pub fn split_words(text: Str) -> List<Text> {
   plain = with_plain_punctuation(text)
-  words: List<Text> =
-    plain.split_in(separators).map(part => part.trim_chars(apostrophe).lower_ascii())
+  words: List<Text> = plain.split_text(" ").map(part => part.trim_chars(apostrophe).lower_ascii())
   words.filter(word => not word.is_empty())
 }
 
-// A phone's keyboard curls quotes and joins dashes without being asked.
 fn with_plain_punctuation(text: Str) -> Text {
-  var plain = text.replace("‘", "'").replace("’", "'")
-  for mark in ["“", "”", "–", "—", "…", "\u{a0}"] { plain = plain.replace(mark, " ") }
+  var plain = ""
+  for c in text.chars {
+    if c is '\'' | '‘' | '’' {
+      plain.push('\'')
+    } else if c.is_space() or is_silent_mark(c) {
+      plain.push(' ')
+    } else if not unicode.is_default_ignorable(c) {
+      plain.push_char(c)
+    }
+  }
+
   plain
+}
+
+// & and / stand for "and" and "or", so a sentence could mean something else without them.
+fn is_silent_mark(c: Char) -> Bool {
+  c is not '&' | '/' and unicode.category(c).label.starts_with("P")
 }
