@@ -47,6 +47,9 @@ fn Progress.saved_text(self, puzzle: Puzzle, sign: Int) -> Text {
 // What the sign said when it was last lawful.
 pub fn Progress.solution(self, puzzle: Puzzle, sign: Int) -> Wording? {
   require 0 <= sign < puzzle.park.size()
+  claim if result is some(words) {
+    puzzle.park.is_faithful(sign, words) and is_obedient(puzzle.park.orders, sign, words)
+  }
 
   if if_lawful(puzzle.park, sign, @saved_text(puzzle, sign)) is some(words) { return words }
   if_lawful(puzzle.park, sign, try @taken_down.get((puzzle.name, sign)))
