@@ -1,5 +1,5 @@
 // What becomes of a wording that another version of the page saved, and that this one refuses.
-import test_tabs { BrowserTab, open_blank_tab }
+import test_tabs { BrowserTab, css, open_blank_tab }
 import ../helpers { on_board }
 
 with test_tabs
@@ -24,4 +24,32 @@ test "a refused wording comes down, and waits on the desk unless there's a draft
   tab.reload()
   expect on_board(tab, 1) == original and tab.value("Wording") == refused
   expect open_with([hung, drafted]).value("Wording") == "Ban E"
+}
+
+// Sign 1 bans the letter E on sign 2, which is red.
+const lawful = "no e on red signs"
+const taped = "no letter e on red signs"
+
+test "whatever is saved for a sign, each refused wording is on the desk, and never as lawful" {
+  set_time_limit(120s)
+  wording = each<Text>("", lawful, taped, refused)
+  taken_down = each<Text>("", lawful, refused, "no e on rosy signs")
+  draft = each<Text?>(none, "", "ban e")
+  var parts: List<Text> = [
+    `"wordings": {"Welcome Green": ["` + wording + `"]}`,
+    `"taken_down": [[["Welcome Green", 0], "` + taken_down + `"]]`,
+  ]
+  if draft is some(text) {
+    parts.push(`"drafts": [[["Welcome Green", 0], "` + text + `"]]`)
+  }
+
+  tab = open_with(parts)
+  is_up = wording == lawful or wording == taped
+  expect on_board(tab, 1) == if is_up { wording.upper_ascii() } else { original }
+  in_field = draft else if wording.is_empty() { original.lower_ascii() } else { wording }
+  expect tab.value("Wording").trim() == in_field
+  expect tab.is_visible("Back to my lawful wording") == (taken_down == lawful and wording != lawful)
+
+  others = [wording, taken_down].filter(text => not ["", lawful, taped, in_field].has(text))
+  expect tab.texts(css("#refused button")) == Set.of(others).keys().map(text => text.upper_ascii())
 }
