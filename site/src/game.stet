@@ -22,10 +22,12 @@ pub live visit = @signs.visit(@puzzle)
 
 pub live text: Text = @drafts.get((@park, @sign))
   else @store.value.draft(@puzzle, @sign)
+  else @store.value.came_down(@puzzle, @sign)
   else field_text(@visit.hung[@sign])
 
 pub live draft = examine(@puzzle.park, @sign, @text)
 pub live solution = @store.value.solution(@puzzle, @sign)
+pub live refused = @store.value.refused(@puzzle, @sign)
 pub live open_parks = puzzles.map(it => @signs.visit(it).are_gates_open())
 
 // The next sign that still has tape on it, and the next park that's still shut.
@@ -61,7 +63,7 @@ pub fn write_words(words: [Text]) { write(field_text(words)) }
 pub fn discard_draft() {
   (here, chosen) = (@park, @sign)
   _ = @drafts.swap_remove((here, chosen))
-  @store.change(it => it.discard_draft(puzzles[here], chosen))
+  @store.change(it => it.clear_desk(puzzles[here], chosen))
 }
 
 pub fn start_park_over() {

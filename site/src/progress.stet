@@ -15,6 +15,8 @@ pub data Progress {
   taken_down: Map<(Text, Int), Text> = Map(),
   // What was left on the desk because it doesn't give its sign's order.
   drafts: Map<(Text, Int), Text> = Map(),
+  // A wording that came down and was then cleared off the desk, so that it stays off.
+  dismissed: Map<(Text, Int), Text> = Map(),
 }
 
 pub Progress is Json
@@ -79,6 +81,53 @@ pub fn Progress.draft(self, puzzle: Puzzle, sign: Int) -> Text? {
   if puzzle.park.is_faithful(sign, split_words(text)) { none } else { text }
 }
 
+// The wordings that another version of the page put up on this sign, and that this one refuses.
+pub fn Progress.refused(self, puzzle: Puzzle, sign: Int) -> List<Text> {
+  require 0 <= sign < puzzle.park.size()
+
+  // Whether it was on the sign or was kept as its last lawful one, none is left out.
+  claim every text: Text {
+    result.has(text)
+      == (is_refused(puzzle.park, sign, text)
+        and (@saved_text(puzzle, sign) == text or @taken_down.get((puzzle.name, sign)) == text))
+  }
+
+  var saved: List<Text> = [@saved_text(puzzle, sign)]
+  if @taken_down.get((puzzle.name, sign)) is some(text) and text != saved[0] { saved.push(text) }
+  saved.filter(text => is_refused(puzzle.park, sign, text))
+}
+
+// The sign's saved wording, if that's refused and is still waiting on the desk.
+pub fn Progress.came_down(self, puzzle: Puzzle, sign: Int) -> Text? {
+  require 0 <= sign < puzzle.park.size()
+
+  text = @saved_text(puzzle, sign)
+  if @dismissed.get((puzzle.name, sign)) == text { return none }
+  if is_refused(puzzle.park, sign, text) { text } else { none }
+}
+
+fn is_refused(park: Park, sign: Int, text: Str) -> Bool {
+  require 0 <= sign < park.size()
+
+  not text.is_empty() and not park.is_faithful(sign, split_words(text))
+}
+
+// A saved wording is always on its sign or on offer, and one that's on offer is never the solution.
+pub proof fn no_wording_is_hidden(progress: Progress, puzzle: Puzzle, sign: Int) {
+  require 0 <= sign < puzzle.park.size()
+
+  spec text = progress.saved_text(puzzle, sign)
+  claim if progress.visit(puzzle) returns visit {
+    if progress.refused(puzzle, sign) returns refused {
+      text.is_empty() or visit.hung[sign] == split_words(text) or refused.has(text)
+    }
+  }
+
+  claim every refused in progress.refused(puzzle, sign) {
+    progress.solution(puzzle, sign) != split_words(refused)
+  }
+}
+
 pub fn Progress.write(edit self, puzzle: Puzzle, sign: Int, text: Str) {
   require 0 <= sign < puzzle.park.size()
   claim differ_only_in(puzzle, self, old self)
@@ -127,7 +176,23 @@ pub fn Progress.write(edit self, puzzle: Puzzle, sign: Int, text: Str) {
   texts[sign] = words.join(" ")
 }
 
-pub fn Progress.discard_draft(edit self, puzzle: Puzzle, sign: Int) {
+// Leaves the desk with just what's on the sign. A wording that came down stays on offer.
+pub fn Progress.clear_desk(edit self, puzzle: Puzzle, sign: Int) {
+  require 0 <= sign < puzzle.park.size()
+  claim @draft(puzzle, sign) is none and @came_down(puzzle, sign) is none
+  claim identical(self, Progress { ..old self, drafts: @drafts, dismissed: @dismissed })
+  claim every place: (Text, Int) {
+    if place != (puzzle.name, sign) {
+      @drafts.get(place) == (old @drafts).get(place)
+        and @dismissed.get(place) == (old @dismissed).get(place)
+    }
+  }
+
+  @discard_draft(puzzle, sign)
+  if @came_down(puzzle, sign) is some(text) { @dismissed[(puzzle.name, sign)] = text }
+}
+
+fn Progress.discard_draft(edit self, puzzle: Puzzle, sign: Int) {
   claim identical(self, Progress { ..old self, drafts: @drafts })
   claim every place: (Text, Int) {
     @drafts.get(place) == if place == (puzzle.name, sign) { none } else { (old @drafts).get(place) }
@@ -139,7 +204,9 @@ pub fn Progress.discard_draft(edit self, puzzle: Puzzle, sign: Int) {
 pub fn Progress.forget(edit self, puzzle: Puzzle) {
   claim not @wordings.has(puzzle.name)
   claim every sign: Int {
-    not @taken_down.has((puzzle.name, sign)) and not @drafts.has((puzzle.name, sign))
+    not @taken_down.has((puzzle.name, sign))
+      and not @drafts.has((puzzle.name, sign))
+      and not @dismissed.has((puzzle.name, sign))
   }
 
   claim differ_only_in(puzzle, self, old self)
@@ -147,6 +214,7 @@ pub fn Progress.forget(edit self, puzzle: Puzzle) {
   _ = @wordings.swap_remove(puzzle.name)
   @taken_down.retain((place, _) => place.0 != puzzle.name)
   @drafts.retain((place, _) => place.0 != puzzle.name)
+  @dismissed.retain((place, _) => place.0 != puzzle.name)
 }
 
 // No work is lost in any other park.
@@ -156,6 +224,7 @@ spec fn differ_only_in(puzzle: Puzzle, a: Progress, b: Progress) -> Bool {
       a.wordings.get(name) == b.wordings.get(name) and every sign: Int {
         a.taken_down.get((name, sign)) == b.taken_down.get((name, sign))
           and a.drafts.get((name, sign)) == b.drafts.get((name, sign))
+          and a.dismissed.get((name, sign)) == b.dismissed.get((name, sign))
       }
     }
   }

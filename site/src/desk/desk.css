@@ -23,3 +23,7 @@ textarea {
 
 .actions { display: flex; flex-wrap: wrap; align-items: center; gap: 0.3rem }
 .actions .primary { margin-left: auto }
+
+#refused { display: grid; justify-items: start; gap: 0.3rem }
+#refused small { color: var(--muted-foreground) }
+#refused button { height: auto; text-align: start; white-space: normal }

@@ -1,6 +1,8 @@
 // Where the chosen sign is reworded.
 import icons { Icon }
 import ../game
+import ../speech { as_written }
+import ../vocabulary { split_words }
 import ./brief { Brief }
 import ./findings { Citations, Remark }
 import ./hint { Hint }
@@ -34,6 +36,7 @@ pub view Desk(children: view()) {
     <Remark park={@park} sign={game.sign} draft={game.draft}/>
     children()
     <Actions key={game.sign}/>
+    <Refused/>
     <Citations park={@park} draft={game.draft}/>
   </section>
 }
@@ -72,6 +75,20 @@ view Actions() {
   </div>
   if @wants_hint {
     <Hint advice={game.puzzle.hints[game.sign]} passed={game.puzzle.park.passed[game.sign]}/>
+  }
+}
+
+// Saved wordings that can't go up any more, unless they're in the field already.
+view Refused() {
+  live wordings = game.refused.map(text => split_words(text)).filter(it => it != game.draft.words)
+
+  if not @wordings.is_empty() {
+    <div id="refused">
+      <small>"Saved earlier, and no longer accepted. Press it to work on it."</small>
+      for at, words in @wordings key at {
+        <button class="link" on.click={game.write_words(words)}>{as_written(words)}</button>
+      }
+    </div>
   }
 }
 

@@ -53,3 +53,27 @@ test "whatever is saved for a sign, each refused wording is on the desk, and nev
   others = [wording, taken_down].filter(text => not ["", lawful, taped, in_field].has(text))
   expect tab.texts(css("#refused button")) == Set.of(others).keys().map(text => text.upper_ascii())
 }
+
+test "a refused wording can be cleared off the desk for good, and still be had back" {
+  tab = open_with(each<List<Text>>([hung], [hung, drafted]))
+  if each(false, true) { tab.type("Wording", "No Q") }
+  tab.click("Back to what’s on the sign")
+  expect tab.value("Wording").trim() == original.lower_ascii()
+  tab.reload()
+  expect tab.value("Wording").trim() == original.lower_ascii()
+
+  tab.click(refused.upper_ascii())
+  expect tab.value("Wording").trim() == refused and on_board(tab, 1) == original
+  expect tab.count(css("#refused")) == 0
+}
+
+test "a refused wording is only offered on its own sign, until another goes up there" {
+  tab = open_with([hung, drafted])
+  tab.click("Sign 2")
+  expect tab.count(css("#refused")) == 0 and tab.value("Wording").starts_with("prohibit")
+  tab.click("Sign 1")
+  expect tab.count(css("#refused")) == 1
+  tab.type("Wording", lawful)
+  tab.reload()
+  expect tab.count(css("#refused")) == 0 and tab.value("Wording").trim() == lawful
+}
