@@ -1,0 +1,65 @@
+// Sentences that are refused because a reader wouldn't take them as the inspector does.
+import test_tabs { BrowserTab, css, open_blank_tab, open_tab }
+import ../helpers { gates, on_board, reword, tray }
+
+with test_tabs
+
+fn at_sign(park: Str, number: Int) -> BrowserTab {
+  tab = open_tab("/")
+  tab.click(park)
+  tab.click("Sign {number}")
+  tab
+}
+
+// The sign keeps its wording, and the text stays on the desk, through a reload too.
+fn expect_refused(tab: BrowserTab, number: Int, text: Str, reason: Str) {
+  before = on_board(tab, number)
+  tab.type("Wording", text)
+  expect on_board(tab, number) == before and tab.has_text(css("#verdict"), reason)
+  tab.reload()
+  tab.click("Sign {number}")
+  expect on_board(tab, number) == before and tab.value("Wording") == text
+}
+
+fn expect_lawful(tab: BrowserTab, number: Int, text: Str) {
+  tab.type("Wording", text)
+  expect on_board(tab, number) == text and tab.has_text(css("#verdict"), "Lawful!")
+}
+
+test "one sign isn't taken for the two in the pond" {
+  tab = at_sign("Duck Pond", 1)
+  expect_refused(tab, 1, "THE SIGN IN THE POND MAY NOT SHOW N", "2 signs fit")
+  expect_refused(tab, 1, "MY NEIGHBOR MAY NOT SHOW N", "2 signs fit")
+  expect_lawful(tab, 1, "A SIGN IN THE POND MAY NOT SHOW N")
+  tab.click("Change a")
+  expect tray(tab) == "an"
+}
+
+test "one sign may be named where just one fits, whatever the subject" {
+  tab = at_sign("Duck Pond", 2)
+  expect_lawful(tab, 2, "OUTLAW U FOR THE JADE BOARD")
+  tab.click("Welcome Green")
+  tab.click("Sign 3")
+  expect_refused(tab, 3, "THE SIGN THAT CITES SIGNS MUST NOT USE DOUBLE GLYPHS", "3 signs fit")
+}
+
+// The page saved this while it still took THE SIGN for every sign.
+const solved_terrace = `{"last_park":"Topiary Terrace","wordings":{"Topiary Terrace":[`
+  + `"the sign must omit final rune past r","each red sign must avoid initial a",`
+  + `"every nearby sign should avoid initial b","any sign in the pond must avoid final t",`
+  + `"every yellow sign should skip initial e"]},"taken_down":[],"drafts":[]}`
+
+test "a park that was solved with THE SIGN shuts, until that's mended on the desk" {
+  tab = open_blank_tab()
+  tab.store(:local, "park-of-signs", solved_terrace)
+  tab.visit("/")
+  for _ in 0..2 {
+    expect on_board(tab, 1) == "NO WORDS ENDING IN S ON ANY SIGN" and gates(tab) == "CLOSED"
+    expect tab.value("Wording") == "the sign must omit final rune past r"
+    expect not tab.is_visible("Back to my lawful wording")
+    tab.reload()
+  }
+
+  reword(tab, 1, "every sign must omit final rune past r")
+  expect gates(tab) == "OPEN"
+}
