@@ -1,11 +1,13 @@
 import random
 import ./audience { Topic }
+import ./catalog { puzzles }
 import ./layout { Post }
-import ./model/dictionary { english_words }
+import ./model/dictionary { english_words, words_in }
 import ./model/inspector { in_every_form, meaning_of }
-import ./model/signs { Named }
+import ./model/objections { objections_to_signs }
+import ./model/signs { Named, Speaker }
 import ./model/spelling { specimens }
-import ./model/wordings { babble, crowded_park }
+import ./model/wordings { babble, crowded_park, every_wording, in_every_inflection }
 import ./vocabulary { split_words }
 
 // The sentences below are on sign 1, whose neighbors are 0 and 3.
@@ -115,7 +117,8 @@ test "whatever the patterns allow is read, and has only one meaning" {
 fn agrees_with_model(order: Order, words: [Text]) -> Bool {
   meaning = meaning_of(crowded_park, 0, words) else return false
   subject = order.audience.topic.map(topic => copy topic.name)
-  meaning.named == Named { signs: order.audience.signs, subject }
+  meaning.objections.is_empty()
+    and meaning.named == Named { signs: order.audience.signs, subject }
     and specimens.all(word => order.ban.forbids(word) == meaning.banned.describes(word))
 }
 
@@ -123,7 +126,8 @@ fn is_read_as_english(words: [Text]) -> Bool {
   match read_sign(crowded_park, 0, words) {
     :understood(order) => agrees_with_model(order, words)
     :no_such_letter => meaning_of(crowded_park, 0, words) is none
-    else => false
+    else =>
+      meaning_of(crowded_park, 0, words) is some(meaning) and not meaning.objections.is_empty()
   }
 }
 
@@ -140,6 +144,33 @@ test "whole sentences, in any synonyms, mean what they do in English" {
 
   used = Set.of(sentences.flat_map(words => words))
   expect english_words.keys().filter(word => not used.has(word)) == []
+}
+
+// The first of the phrases that's refused when it shouldn't be, or the other way round.
+fn first_misjudged(layout: Layout, sign: Int, phrases: [List<Text>]) -> Text? {
+  misjudged = phrases.first_where(phrase => {
+    objections = objections_to_signs(Speaker { layout, sign }, phrase)
+    (read_sign(layout, sign, words_in("no e on") + phrase) is :understood(_))
+      != objections.is_empty()
+  })
+
+  misjudged.map(phrase => phrase.join(" "))
+}
+
+test "every way to name a group is refused just when it speaks of one sign and doesn't fit one" {
+  set_time_limit(180s)
+  groups = every_wording(:group).flat_map(words => in_every_inflection(words))
+  expect first_misjudged(crowded_park, 0, groups) is none
+}
+
+test "on every sign of every park, groups and subjects are refused just when a reader would object" {
+  set_time_limit(120s)
+  at = each(0..puzzles.size)
+  layout = puzzles[at].park.layout
+  var dice = random.new(at)
+  for sign in 0..layout.posts.size {
+    expect first_misjudged(layout, sign, List.filled_by(200, _ => babble(:who, edit dice))) is none
+  }
 }
 
 // The sentence with each word dropped, doubled, changed or swapped with the next, and with another

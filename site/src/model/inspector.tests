@@ -1,10 +1,12 @@
 // The tests' own inspector, who reads whole sentences and ties tape, slowly and by the README.
 import ../layout { Layout }
 import ./dictionary { english_words, headword, subject_of, words_in }
+import ./objections { Objection, objections_to_signs }
 import ./signs { Named, Speaker }
 import ./spelling { Spelling, read_spelling, specimens }
 
-pub data Meaning { named: Named, banned: Spelling }
+// A sentence that has any objections has to be refused.
+pub data Meaning { named: Named, banned: Spelling, objections: List<Objection> }
 
 // A sentence is an opening, a phrase, a link and another phrase. One phrase names the signs, and
 // the other a kind of word, which is banned unless it's the only kind that's allowed.
@@ -40,20 +42,24 @@ pub fn in_every_form(who: Str, what: Str) -> List<List<Text>> {
 }
 
 pub fn meaning_of(layout: Layout, sign: Int, wording: [Text]) -> Meaning? {
-  words = wording.map(word => headword(word))
+  (speaker, words) = (Speaker { layout, sign }, wording.map(word => headword(word)))
   for form in forms {
     (opening, link) = (words_in(form.opening), words_in(form.link))
     if not is_at(words, 0, opening) { continue }
     for at in opening.size..words.size {
       if not is_at(words, at, link) { continue }
-      (first, second) = (words[opening.size..at], words[at + link.size..])
+      (first, second) = (wording[opening.size..at], wording[at + link.size..])
       (who, what) = if form.has_signs_first { (first, second) } else { (second, first) }
 
       // "Only E" would mean a sign with no other letter on it.
-      if form.allows and not what.any(word => word is "word" | "words") { continue }
-      named = Speaker { layout, sign }.read_signs(who) else continue
-      spelling = read_spelling(what) else continue
-      return Meaning { named, banned: if form.allows { :anything_but(spelling) } else { spelling } }
+      if form.allows and not what.any(word => headword(word) is "word" | "words") { continue }
+      named = speaker.read_signs(who.map(word => headword(word))) else continue
+      spelling = read_spelling(what.map(word => headword(word))) else continue
+      return Meaning {
+        named,
+        banned: if form.allows { :anything_but(spelling) } else { spelling },
+        objections: objections_to_signs(speaker, who),
+      }
     }
   }
 

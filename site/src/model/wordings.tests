@@ -29,6 +29,24 @@ fn ways_to_say(choice: Choice) -> List<List<Text>> {
   }
 }
 
+// The wording with each choice among the synonyms that differ in grammar, as A and THE do.
+pub fn in_every_inflection(words: [Text]) -> List<List<Text>> {
+  var starts: List<List<Text>> = [[]]
+  for word in words {
+    choices: List<Text> = match word {
+      "the" => ["the", "a", "an"]
+      "all" => ["all", "any"]
+      "each" => ["each", "every", "any"]
+      "neighbors" => ["neighbors", "neighbours", "neighbor", "neighbour"]
+      else => [word]
+    }
+
+    starts = starts.flat_map(start => choices.map(choice => start + [choice]))
+  }
+
+  starts
+}
+
 // One of a phrase's wordings, at random, with any of the synonyms.
 pub fn babble(phrase: Phrase, edit dice: random.Rng) -> List<Text> {
   var words: List<Text> = []
