@@ -33,28 +33,46 @@ pub fn Audience.includes(self, sign: Int, words: [Text]) -> Bool {
   words.any(word => topic.is_raised_by(word))
 }
 
+// The words that say which signs, part by part. `second` has none unless there's a `joint`, which
+// is "and" or "but".
+pub data Naming {
+  first: List<Token>,
+  joint: Sense? = none,
+  second: List<Token> = [],
+  gossip: List<Token>,
+}
+
+pub fn split_naming(sentence: [Token]) -> Naming {
+  tokens = sentence.filter(token => token.role == :who)
+  end = tokens.find_where(token => token.sense is :that | :about) else tokens.size
+  gossip = tokens[end..]
+  at = tokens[..end].find_where(token => token.sense is :plus | :but)
+    else return Naming { first: tokens[..end], gossip }
+  Naming { first: tokens[..at], joint: tokens[at].sense, second: tokens[at + 1..end], gossip }
+}
+
 // `speaker` is the sign that the sentence is written on.
 pub fn read_audience(sentence: [Token], layout: Layout, speaker: Int) -> Audience {
-  tokens = sentence.filter(token => token.role == :who)
-  gossip_at = tokens.find_where(token => token.sense is :that | :about) else tokens.size
-  group = tokens[..gossip_at]
+  naming = split_naming(sentence)
   Audience {
     signs: List
       .filled_by(layout.posts.size, sign => sign)
-      .filter(sign => { is_meant(group, layout, speaker, sign) }),
-    topic: Topic.all.first_where(
-      topic => tokens[gossip_at..].any(it => topic.is_raised_by(it.word))
-    ),
+      .filter(sign => { is_meant(naming, layout, speaker, sign) }),
+    topic: Topic.all.first_where(topic => naming.gossip.any(it => topic.is_raised_by(it.word))),
   }
 }
 
-fn is_meant(tokens: [Token], layout: Layout, speaker: Int, sign: Int) -> Bool {
-  joint = tokens.find_where(token => token.sense is :plus | :but)
-    else return is_in_group(tokens, layout, speaker, sign)
+fn is_meant(naming: Naming, layout: Layout, speaker: Int, sign: Int) -> Bool {
+  in_first = is_in_group(naming.first, layout, speaker, sign)
+  joint = naming.joint else return in_first
+  in_second = is_in_group(naming.second, layout, speaker, sign)
+  if joint == :plus { in_first or in_second } else { in_first and not in_second }
+}
 
-  in_first = is_in_group(tokens[..joint], layout, speaker, sign)
-  in_second = is_in_group(tokens[joint + 1..], layout, speaker, sign)
-  if tokens[joint].sense == :plus { in_first or in_second } else { in_first and not in_second }
+pub fn count_fitting(group: [Token], layout: Layout, speaker: Int) -> Int {
+  List
+    .filled_by(layout.posts.size, sign => sign)
+    .count(sign => is_in_group(group, layout, speaker, sign))
 }
 
 // A group starts as every sign, and each of its words may narrow it.

@@ -47,7 +47,7 @@ test "no two parks have the same name" {
 fn yields_to_synonyms(park: Park, sign: Int) -> Bool {
   words = park.originals[sign]
   inspect(park.orders, sign, words).all(violation => {
-    alternatives(words, violation.at).any(other => {
+    alternatives(park.layout, sign, words, violation.at).any(other => {
       swapped = words[..violation.at] + [other] + words[violation.at + 1..]
       park.is_faithful(sign, swapped)
         and inspect(park.orders, sign, swapped).all(left => left.at != violation.at)

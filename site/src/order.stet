@@ -2,6 +2,7 @@
 import ./audience { Audience, read_audience }
 import ./ban { Ban, read_ban }
 import ./layout { Layout }
+import ./objection { Objection, find_objection }
 import ./parser { Token, parse }
 import ./vocabulary { is_known }
 
@@ -14,11 +15,12 @@ pub type Reading =
   | misplaced_word(at: Int)
   | unfinished
   | no_such_letter
+  | misleading(Objection)
 
 pub fn read_sign(layout: Layout, sign: Int, words: [Text]) -> Reading {
   // Only words of the vocabulary are understood, and only a word that's there is blamed.
   claim match result {
-    :understood(_) | :no_such_letter => every word in words { is_known(word) }
+    :understood(_) | :no_such_letter | :misleading(_) => every word in words { is_known(word) }
     :unknown_word(at) => 0 <= at < words.size and not is_known(words[at])
     :misplaced_word(at) => 0 <= at < words.size and is_known(words[at])
     :unfinished => true
@@ -35,5 +37,6 @@ pub fn read_sign(layout: Layout, sign: Int, words: [Text]) -> Reading {
 
 fn interpret(sentence: [Token], layout: Layout, sign: Int) -> Reading {
   ban = read_ban(sentence) else return :no_such_letter
+  if find_objection(sentence, layout, sign) is some(objection) { return :misleading(objection) }
   :understood(Order { audience: read_audience(sentence, layout, sign), ban })
 }

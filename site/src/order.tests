@@ -107,7 +107,7 @@ test "whatever the patterns allow is read, and has only one meaning" {
   for _ in 0..3000 {
     words = babble(:order, edit dice)
     meant = read_sign(park, 1, words)
-    expect meant is :understood(_) | :no_such_letter
+    expect meant is :understood(_) | :no_such_letter | :misleading(_)
     for sentence in parse(words).sentences {
       expect (words, interpret(sentence, park, 1)) == (words, meant)
     }
@@ -126,9 +126,16 @@ fn is_read_as_english(words: [Text]) -> Bool {
   match read_sign(crowded_park, 0, words) {
     :understood(order) => agrees_with_model(order, words)
     :no_such_letter => meaning_of(crowded_park, 0, words) is none
-    else =>
-      meaning_of(crowded_park, 0, words) is some(meaning) and not meaning.objections.is_empty()
+    :misleading(objection) => meaning_of(crowded_park, 0, words) is some(meaning)
+      and is_among(objection, meaning.objections)
+    else => false
   }
+}
+
+fn is_among(objection: Objection, expected: [objections.Objection]) -> Bool {
+  expected.has(match objection {
+    :not_one_sign(_, count) => :fits(count)
+  })
 }
 
 test "every form of sentence is read, and bans or allows as it does in English" {
@@ -146,12 +153,15 @@ test "whole sentences, in any synonyms, mean what they do in English" {
   expect english_words.keys().filter(word => not used.has(word)) == []
 }
 
-// The first of the phrases that's refused when it shouldn't be, or the other way round.
+// The first of the phrases that's wrongly accepted, or refused for a reason that isn't true.
 fn first_misjudged(layout: Layout, sign: Int, phrases: [List<Text>]) -> Text? {
   misjudged = phrases.first_where(phrase => {
-    objections = objections_to_signs(Speaker { layout, sign }, phrase)
-    (read_sign(layout, sign, words_in("no e on") + phrase) is :understood(_))
-      != objections.is_empty()
+    expected = objections_to_signs(Speaker { layout, sign }, phrase)
+    match read_sign(layout, sign, words_in("no e on") + phrase) {
+      :understood(_) => not expected.is_empty()
+      :misleading(objection) => not is_among(objection, expected)
+      else => true
+    }
   })
 
   misjudged.map(phrase => phrase.join(" "))

@@ -2,6 +2,7 @@
 import ./audience { Audience, Topic }
 import ./ban { Ban }
 import ./draft { Draft }
+import ./objection { Objection }
 import ./order { Order, Reading }
 import ./vocabulary { Sense }
 
@@ -86,7 +87,15 @@ fn confusion(reading: Reading, words: [Text]) -> Text {
     :unfinished if words.is_empty() => "A blank sign gives no order. Go on, write something."
     :unfinished => "Yes? Do go on."
     :no_such_letter => "I know my alphabet, and there’s no such letter."
+    :misleading(objection) => objection_text(objection)
     :understood(_) => panic("a wording that was understood was called unreadable")
+  }
+}
+
+fn objection_text(objection: Objection) -> Text {
+  match objection {
+    :not_one_sign(phrase, 0) => "“{as_written(phrase)}” means a single sign, but no sign fits."
+    :not_one_sign(phrase, count) => "“{as_written(phrase)}” means a single sign, but {count} signs fit. Say which, or use a plural or “EVERY”."
   }
 }
 

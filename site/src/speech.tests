@@ -119,3 +119,11 @@ test "copying the inspector's own words gets an explanation" {
   text = each("no letter E on sign 2", "No E on sign two", "Signs 2 and 3 must avoid E")
   expect verdict_on(text).starts_with("Those numbers are for my own use.")
 }
+
+// Sign 1 is blue, and its one neighbor is red. No sign is green.
+test "the inspector says how many signs fit a group that speaks of one" {
+  expect verdict_on("No E on the green sign")
+    == "“THE GREEN SIGN” means a single sign, but no sign fits."
+  expect verdict_on("No E on my neighbor but the other sign")
+    == "“THE OTHER SIGN” means a single sign, but 2 signs fit. Say which, or use a plural or “EVERY”."
+}

@@ -1,10 +1,23 @@
 // Words to offer the player, so that nobody has to learn the vocabulary by heart. Nothing here
 // knows the park's orders, since finding the lawful word is the puzzle.
+import ./layout { Layout }
+import ./order { read_sign }
 import ./parser { parse }
 import ./vocabulary { Sense, is_known, senses_of }
 
+// What to offer in place of the word at `at`, when the words are on the given sign.
+pub fn alternatives(layout: Layout, sign: Int, words: [Text], at: Int) -> List<Text> {
+  others = synonyms(words, at)
+  if read_sign(layout, sign, words) is not :understood(_) { return others }
+
+  // THE can't always stand for A, nor NEIGHBOR for NEIGHBORS.
+  others.filter(
+    other => read_sign(layout, sign, words[..at] + [other] + words[at + 1..]) is not :misleading(_)
+  )
+}
+
 // The other words in the same row of the vocabulary as the word at `at`.
-pub fn alternatives(words: [Text], at: Int) -> List<Text> {
+pub fn synonyms(words: [Text], at: Int) -> List<Text> {
   word = words[at]
   senses = match parse(words).sentences.first() {
     some(sentence) => List.filled(1, sentence[at].sense)

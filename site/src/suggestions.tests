@@ -1,4 +1,5 @@
 import random
+import ./model/inspector { meaning_of }
 import ./model/wordings { babble, crowded_park }
 import ./order { read_sign }
 import ./vocabulary { split_words }
@@ -13,29 +14,56 @@ fn accept(text: Str, word: Str) -> Text {
 }
 
 test "synonyms follow the sense that a word has in its sentence" {
-  expect alternatives(split_words("No letter past D on me"), 2) == ["after", "following"]
-  expect alternatives(split_words("No words past six letters on me"), 2)
+  expect alternatives(crowded_park, 0, split_words("No letter past D on me"), 2)
+    == ["after", "following"]
+  expect alternatives(crowded_park, 0, split_words("No words past six letters on me"), 2)
     == ["over", "above", "beyond", "exceeding"]
-  expect alternatives(split_words("No E on me"), 0).is_empty()
+  expect alternatives(crowded_park, 0, split_words("No E on me"), 0).is_empty()
 }
 
 test "a synonym on offer never changes what a sentence means" {
   var dice = random.new(5)
-  for _ in 0..100 {
+  for _ in 0..200 {
     words = babble(:order, edit dice)
     meant = read_sign(crowded_park, 0, words)
+    if meant is :misleading(_) { continue }
     for at, token in parse(words).sentences[0] {
       if token.sense.shelf == :series { continue }
-      for other in alternatives(words, at) {
+      for other in alternatives(crowded_park, 0, words, at) {
         expect read_sign(crowded_park, 0, words[..at] + [other] + words[at + 1..]) == meant
       }
     }
   }
 }
 
+fn is_objected_to(words: [Text]) -> Bool {
+  meaning_of(crowded_park, 0, words) is some(meaning) and not meaning.objections.is_empty()
+}
+
+test "a synonym is only held back where it would get an understood sentence refused" {
+  set_time_limit(120s)
+  var dice = random.new(7)
+  var held_back = 0
+  for _ in 0..1000 {
+    words = babble(:order, edit dice)
+    is_understood = read_sign(crowded_park, 0, words) is :understood(_)
+    for at in 0..words.size {
+      all = synonyms(words, at)
+      harmless = all.filter(other => {
+        not is_understood or not is_objected_to(words[..at] + [other] + words[at + 1..])
+      })
+
+      expect (words, alternatives(crowded_park, 0, words, at)) == (words, harmless)
+      held_back += all.size - harmless.size
+    }
+  }
+
+  expect held_back > 20
+}
+
 test "outside a sentence, a word has the synonyms of all its senses" {
-  expect alternatives(split_words("any"), 0) == ["all", "each", "every"]
-  expect alternatives(split_words("xyzzy"), 0).is_empty()
+  expect alternatives(crowded_park, 0, split_words("any"), 0) == ["all", "each", "every"]
+  expect alternatives(crowded_park, 0, split_words("xyzzy"), 0).is_empty()
 }
 
 test "an unfinished sentence is offered one word from each row that fits" {

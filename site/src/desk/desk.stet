@@ -29,6 +29,7 @@ pub view Desk(children: view()) {
     <Tiles
       key={game.sign}
       park={@park}
+      sign={game.sign}
       draft={game.draft}
       is_mid_word={not game.text.ends_with(" ")}
       on.change={game.write_words(value)}

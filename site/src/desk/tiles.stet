@@ -1,15 +1,16 @@
 // The draft's words as tiles, and a tray of other words to press in place of typing.
 import icons { Icon }
 import ../draft { Draft }
+import ../layout { Layout }
 import ../park { Park }
 import ../speech { quoted }
-import ../suggestions { Offer, alternatives, continuation }
+import ../suggestions { Offer, alternatives, continuation, synonyms }
 import ./brief { Number }
 
 // The tile that was pressed. It's open only for as long as the words stay the same.
 data Pick { at: Int, words: List<Text> }
 
-pub view Tiles(park: Park, draft: Draft, is_mid_word: Bool, on.change: List<Text>) {
+pub view Tiles(park: Park, sign: Int, draft: Draft, is_mid_word: Bool, on.change: List<Text>) {
   var pick: Pick? = none
   live open_at: Int? = if @pick is some(pick) and pick.words == draft.words {
     pick.at
@@ -60,7 +61,13 @@ pub view Tiles(park: Park, draft: Draft, is_mid_word: Bool, on.change: List<Text
     </div>
     <div class="tray">
       if @open_at is some(at) {
-        <Swaps words={draft.words} at={at} on.swap={swap(at, value)}/>
+        <Swaps
+          layout={park.layout}
+          sign={sign}
+          words={draft.words}
+          at={at}
+          on.swap={swap(at, value)}
+        />
       } else if not draft.is_faithful() and not @next.offers.is_empty() {
         <Offers offers={@next.offers} on.accept={accept(value)}/>
       } else {
@@ -71,12 +78,18 @@ pub view Tiles(park: Park, draft: Draft, is_mid_word: Bool, on.change: List<Text
 }
 
 // Sends the words to put in the tile's place, which are none if it's removed.
-view Swaps(words: List<Text>, at: Int, on.swap: List<Text>) {
+view Swaps(layout: Layout, sign: Int, words: List<Text>, at: Int, on.swap: List<Text>) {
   word = words.get(at) else return
-  others = alternatives(words, at)
+  others = alternatives(layout, sign, words, at)
 
   <small>
-    if others.is_empty() { "{quoted(word)} has no synonyms." } else { "Swap for" }
+    if not others.is_empty() {
+      "Swap for"
+    } else if synonyms(words, at).is_empty() {
+      "{quoted(word)} has no synonyms."
+    } else {
+      "{quoted(word)} has no synonyms to offer here."
+    }
   </small>
   for other in others {
     <button class="plain offer" on.click={on.swap([other])}>{other}</button>

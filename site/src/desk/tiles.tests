@@ -75,3 +75,12 @@ test "a letter that has just been typed is still completed" {
   tab.click(css(".offer", text: "skip"))
   expect tab.value("Wording") == "red signs must skip "
 }
+
+test "the synonyms on offer depend on which sign is speaking" {
+  (sign, offered) = each(("Sign 1", "neighbours neighbor neighbour"), ("Sign 2", "neighbours"))
+  tab = open_tab("/")
+  tab.click(sign)
+  tab.type("Wording", "No E on my neighbors")
+  tab.click("Change neighbors")
+  expect tray(tab) == offered
+}

@@ -34,10 +34,11 @@ pub view Phrasebook() {
     <tabs.Panel id="chapters">
       match @tab {
         :sentences => <Examples chapter={:sentences}>
-          "These all give the same order. Any word can be swapped for a synonym, and neither capitals nor punctuation matter."
+          "These all give the same order. Neither capitals nor punctuation matter. A word can be swapped for a synonym, within the limits in the next two chapters, and isn’t offered where it would get a sentence refused."
         </Examples>
         :who => <Examples chapter={:who}>
-          "Any description will do, so long as it picks out the same signs. An order about a subject has to keep that subject."
+          "Any description will do, so long as it picks out the same signs. An order about a subject has to keep that subject. "
+          "A singular, such as “the red sign” or “my neighbor”, has to fit exactly one sign, leaving aside any subject, unless it begins with “a”, “an”, “any”, “each” or “every”."
         </Examples>
         :what => <Examples chapter={:what}>
           "The phrases in a row all ban the same words. You may leave out “the”."
