@@ -63,3 +63,26 @@ test "a park that was solved with THE SIGN shuts, until that's mended on the des
   reword(tab, 1, "every sign must omit final rune past r")
   expect gates(tab) == "OPEN"
 }
+
+test "OTHER can't follow AND, unless the first group is this sign" {
+  tab = at_sign("Odd One Out", 4)
+  expect_refused(tab, 4, "RED SIGNS PLUS EVERY OTHER SIGN MUST OMIT DOUBLE LETTERS", "two ways")
+  expect_lawful(tab, 4, "EVERY OTHER SIGN MUST OMIT DOUBLE LETTERS")
+
+  tab.click("Welcome Green")
+  reword(tab, 2, "NO LONG WORDS ON ME AND ALL OTHER SIGNS")
+  expect on_board(tab, 2) == "NO LONG WORDS ON ME AND ALL OTHER SIGNS"
+  expect tab.texts(css("#writing-2 .taped")) == ["ME", "ALL", "OTHER"]
+  expect tab.texts(css("#citations li")) == [
+    "ME offends sign 1: it has the letter E.",
+    "ALL offends sign 3: it has a double letter.",
+    "OTHER offends sign 1: it has the letter E.",
+  ]
+}
+
+test "a letter that's named by its place can't have A in front" {
+  letter = each("FIFTH GLYPH", "GLYPH PAST D")
+  tab = at_sign("Gadsby Garden", 1)
+  expect_refused(tab, 1, "ALL SIGNS MUST SKIP A {letter}", "two ways")
+  expect_lawful(tab, 1, "ALL SIGNS MUST SKIP {letter}")
+}
