@@ -4,7 +4,7 @@ import ./catalog { puzzles }
 import ./layout { Post }
 import ./model/dictionary { english_words, words_in }
 import ./model/inspector { in_every_form, meaning_of }
-import ./model/objections { objections_to_signs }
+import ./model/objections { objections_to_signs, objections_to_spelling }
 import ./model/signs { Named, Speaker }
 import ./model/spelling { specimens }
 import ./model/wordings { babble, crowded_park, every_wording, in_every_inflection }
@@ -181,6 +181,37 @@ test "on every sign of every park, groups and subjects are refused just when a r
   for sign in 0..layout.posts.size {
     expect first_misjudged(layout, sign, List.filled_by(200, _ => babble(:who, edit dice))) is none
   }
+}
+
+test "every way to describe a spelling is refused just when it could be read two ways" {
+  set_time_limit(180s)
+  for phrase in every_wording(:what).flat_map(words => in_every_inflection(words)) {
+    read = read_sign(park, 1, words_in("signs avoid") + phrase)
+    if read == :no_such_letter { continue }
+    is_right = (read is :understood(_)) == objections_to_spelling(phrase).is_empty()
+    misjudged = if is_right { "" } else { phrase.join(" ") }
+    expect misjudged == ""
+  }
+}
+
+test "every kind of group is added to, and taken from, every other as a reader would allow" {
+  groups = [
+    "me",
+    "myself",
+    "this board",
+    "signs near me",
+    "anything beside this sign",
+    "red signs",
+    "other signs",
+    "all the other red signs",
+    "each other sign in the pond",
+    "the other blue sign",
+    "the green sign",
+    "my neighbor",
+  ]
+  joint = each("and", "plus", "except")
+  pairs = groups.flat_map(first => groups.map(second => words_in("{first} {joint} {second}")))
+  expect first_misjudged(park, 1, pairs) is none
 }
 
 // The sentence with each word dropped, doubled, changed or swapped with the next, and with another

@@ -1,7 +1,7 @@
 // The tests' own inspector, who reads whole sentences and ties tape, slowly and by the README.
 import ../layout { Layout }
 import ./dictionary { english_words, headword, subject_of, words_in }
-import ./objections { Objection, objections_to_signs }
+import ./objections { Objection, objections_to_signs, objections_to_spelling }
 import ./signs { Named, Speaker }
 import ./spelling { Spelling, read_spelling, specimens }
 
@@ -58,7 +58,7 @@ pub fn meaning_of(layout: Layout, sign: Int, wording: [Text]) -> Meaning? {
       return Meaning {
         named,
         banned: if form.allows { :anything_but(spelling) } else { spelling },
-        objections: objections_to_signs(speaker, who),
+        objections: objections_to_signs(speaker, who) + objections_to_spelling(what),
       }
     }
   }
