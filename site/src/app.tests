@@ -108,8 +108,11 @@ test "the phrasebook has examples, and every row of the vocabulary" {
   expect tab.texts(css(".example")).has("no E on red signs")
   tab.click("Which signs")
   expect tab.texts(css(".example")).has("my neighbors")
+  expect tab.has_text(css("#phrasebook"), "has to fit exactly one sign")
+  expect tab.has_text(css("#phrasebook"), "can’t have “other” in it")
   tab.click("What to ban")
   expect tab.texts(css(".example")).has("the second vowel")
+  expect tab.has_text(css("#phrasebook"), "“a fifth letter” could be read two ways")
   tab.click("Vocabulary")
   expect tab.texts(css("#phrasebook li")).has("pond, pool, water, lake")
   expect tab.count(css("#phrasebook li")) == Sense.all.size

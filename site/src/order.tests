@@ -135,6 +135,7 @@ fn is_read_as_english(words: [Text]) -> Bool {
 fn is_among(objection: Objection, expected: [objections.Objection]) -> Bool {
   expected.has(match objection {
     :not_one_sign(_, count) => :fits(count)
+    :unclear_other | :unclear_letter(_) => :two_readings
   })
 }
 

@@ -96,6 +96,11 @@ fn objection_text(objection: Objection) -> Text {
   match objection {
     :not_one_sign(phrase, 0) => "“{as_written(phrase)}” means a single sign, but no sign fits."
     :not_one_sign(phrase, count) => "“{as_written(phrase)}” means a single sign, but {count} signs fit. Say which, or use a plural or “EVERY”."
+    :unclear_other => "“OTHER” could be read two ways: other than this sign, or other than the first group. Write the group with “OTHER” first, or name its signs without that word."
+    :unclear_letter(phrase) => {
+      letter = as_written(phrase[1..])
+      "“{as_written(phrase)}” could be read two ways. Write “THE {letter}”, or just “{letter}”."
+    }
   }
 }
 

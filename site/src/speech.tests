@@ -127,3 +127,17 @@ test "the inspector says how many signs fit a group that speaks of one" {
   expect verdict_on("No E on my neighbor but the other sign")
     == "“THE OTHER SIGN” means a single sign, but 2 signs fit. Say which, or use a plural or “EVERY”."
 }
+
+test "the inspector says what to write in place of a phrase with two readings" {
+  expect verdict_on("No words with a letter after D on red signs")
+    == "“A LETTER AFTER D” could be read two ways. Write “THE LETTER AFTER D”, or just “LETTER AFTER D”."
+  expect verdict_on("Red signs must avoid an initial second vowel")
+    .ends_with("Write “THE INITIAL SECOND VOWEL”, or just “INITIAL SECOND VOWEL”.")
+  expect verdict_on("No E on red signs and the other sign")
+    == "“OTHER” could be read two ways: other than this sign, or other than the first group. Write the group with “OTHER” first, or name its signs without that word."
+}
+
+test "an article that leaves a letter clear is let be" {
+  what = each("an E", "a letter E", "a word with the fifth letter", "a word with second vowel")
+  expect examine(puzzles[0].park, 0, "Red signs must avoid {what}").is_faithful()
+}

@@ -84,3 +84,12 @@ test "the synonyms on offer depend on which sign is speaking" {
   tab.click("Change neighbors")
   expect tray(tab) == offered
 }
+
+test "A isn't offered in front of a letter that's named by its place" {
+  tab = open_tab("/")
+  tab.click("Change the")
+  expect tray(tab) == "a an"
+  tab.type("Wording", "Red signs must avoid the fifth glyph")
+  tab.click("Change the")
+  expect tray(tab) == "" and tab.is_visible("“THE” has no synonyms to offer here.")
+}

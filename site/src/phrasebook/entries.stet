@@ -50,6 +50,7 @@ const ways_to_name_signs: List<Entry> = [
   Entry { title: "Itself, or not", examples: ["this sign", "me", "all other signs"] },
   Entry {
     title: "Two groups",
+    note: "The group after “and” can’t have “other” in it, unless the first group is “me” or “this sign”. It could be read two ways.",
     examples: [
       "red and blue signs",
       "my neighbors and me",
@@ -67,7 +68,7 @@ const ways_to_name_signs: List<Entry> = [
 const ways_to_name_spellings: List<Entry> = [
   Entry {
     title: "A letter",
-    note: "The inspector can count to ten. The vowels are A, E, I, O and U.",
+    note: "The inspector can count to ten. The vowels are A, E, I, O and U. Don’t put “a” or “an” in front of a letter that’s named by its place, since “a fifth letter” could be read two ways.",
     examples: [
       "E",
       "the letter E",
