@@ -63,5 +63,9 @@ fn confirm_start_over() {
     accept: "Start over",
     is_destructive: true,
   )
-  if is_sure { game.start_park_over() }
+  if not is_sure { return }
+  game.start_park_over()
+
+  // The button that asked is disabled now, so it can't have the focus back.
+  Window.focus("sign-1")
 }
