@@ -1,7 +1,8 @@
 // Finds what's wrong with a sentence that fits the patterns, but says something else in English.
 import ./audience { Naming, count_fitting, split_naming }
 import ./layout { Layout }
-import ./parser { Token, says }
+import ./parser { Token, parse, says }
+import ./vocabulary { Sense }
 
 // `phrase` has the words that are to blame.
 pub type Objection =
@@ -28,15 +29,31 @@ pub fn find_objection(sentence: [Token], layout: Layout, speaker: Int) -> Object
   none
 }
 
+// The patterns have no room for ANY in "any fifth letter", so the parser stumbles on it, or just
+// after it. That phrase gets the same objection as it would with A.
+pub fn find_stray_quantifier(words: [Text], stumbled_at: Int) -> Objection? {
+  for at, word in words {
+    if at != stumbled_at and at + 1 != stumbled_at { continue }
+    if not Sense.everyone.has(word) and not Sense.apiece.has(word) { continue }
+    sentence = parse(words[..at] + ["a"] + words[at + 1..]).sentences.first() else continue
+    phrase = sentence[at..].filter(token => token.role == :what)
+    if sentence[at].role == :what and is_unclear_letter(phrase) {
+      return :unclear_letter(words[at..at + phrase.size])
+    }
+  }
+
+  none
+}
+
 // In "red signs and all other signs", they may be other than the speaker or other than the red
 // ones. Those come to the same if the first group is just the speaker.
 fn has_unclear_other(naming: Naming) -> Bool {
   naming.joint == :plus and says(naming.second, :other) and naming.first[0].sense is not :me | :this
 }
 
-// "A fifth letter" and "a letter after D" may be E, or any letter that's that far along.
+// "A fifth letter" and "any final letter after D" may be E, or any letter that's that far along.
 fn is_unclear_letter(phrase: [Token]) -> Bool {
-  if phrase[0].sense != :the or phrase[0].word == "the" { return false }
+  if phrase[0].sense is not :the | :everyone | :apiece or phrase[0].word == "the" { return false }
   letter = phrase[1..].map(token => token.sense).filter(sense => sense is not :initial | :final)
   letter is [:ordinal, _] | [:letter, :following | :preceding, _]
 }

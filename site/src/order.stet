@@ -2,7 +2,7 @@
 import ./audience { Audience, read_audience }
 import ./ban { Ban, read_ban }
 import ./layout { Layout }
-import ./objection { Objection, find_objection }
+import ./objection { Objection, find_objection, find_stray_quantifier }
 import ./parser { Token, parse }
 import ./vocabulary { is_known }
 
@@ -32,6 +32,11 @@ pub fn read_sign(layout: Layout, sign: Int, words: [Text]) -> Reading {
   if parsed.sentences.first() is some(sentence) { return interpret(sentence, layout, sign) }
   if parsed.fitted == words.size { return :unfinished }
   if not is_known(words[parsed.fitted]) { return :unknown_word(parsed.fitted) }
+  if words.all(word => is_known(word))
+      and find_stray_quantifier(words, parsed.fitted) is some(objection) {
+    return :misleading(objection)
+  }
+
   :misplaced_word(parsed.fitted)
 }
 

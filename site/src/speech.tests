@@ -137,6 +137,20 @@ test "the inspector says what to write in place of a phrase with two readings" {
     == "“OTHER” could be read two ways: other than this sign, or other than the first group. Write the group with “OTHER” first, or name its signs without that word."
 }
 
+test "ANY, EACH, EVERY and ALL get the same answer as A in front of a letter's place" {
+  word = each("A", "ANY", "EACH", "EVERY", "ALL")
+  letter = each("FIFTH LETTER", "LETTER AFTER D", "FINAL SECOND VOWEL", "INITIAL RUNE BEFORE F")
+  answer = "“{word} {letter}” could be read two ways. Write “THE {letter}”, or just “{letter}”."
+  expect verdict_on("Red signs must avoid {word} {letter}") == answer
+  expect verdict_on("No {word} {letter} on red signs") == answer
+}
+
+test "a quantifier that's out of place for another reason isn't said to have two readings" {
+  expect verdict_on("No words with any fifth letter on red signs").contains("two ways")
+  expect verdict_on("No words with any E on red signs") == "I lose the thread at “ANY”."
+  expect verdict_on("No E on signs in any pond") == "I lose the thread at “ANY”."
+}
+
 test "an article that leaves a letter clear is let be" {
   what = each("an E", "a letter E", "a word with the fifth letter", "a word with second vowel")
   expect examine(puzzles[0].park, 0, "Red signs must avoid {what}").is_faithful()

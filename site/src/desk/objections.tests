@@ -86,3 +86,11 @@ test "a letter that's named by its place can't have A in front" {
   expect_refused(tab, 1, "ALL SIGNS MUST SKIP A {letter}", "two ways")
   expect_lawful(tab, 1, "ALL SIGNS MUST SKIP {letter}")
 }
+
+test "nor can it have EVERY in front, even before FINAL, though a letter that's spelled out can" {
+  tab = at_sign("Topiary Terrace", 1)
+  expect_refused(tab, 1, "EVERY SIGN MUST OMIT EVERY FINAL RUNE PAST R", "two ways")
+  expect_lawful(tab, 1, "EVERY SIGN MUST OMIT THE FINAL RUNE PAST R")
+  tab.click("Sign 2")
+  expect_lawful(tab, 2, "EACH RED SIGN MUST AVOID EVERY INITIAL A")
+}

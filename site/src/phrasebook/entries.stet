@@ -68,7 +68,7 @@ const ways_to_name_signs: List<Entry> = [
 const ways_to_name_spellings: List<Entry> = [
   Entry {
     title: "A letter",
-    note: "The inspector can count to ten. The vowels are A, E, I, O and U. Don’t put “a” or “an” in front of a letter that’s named by its place, since “a fifth letter” could be read two ways.",
+    note: "The inspector can count to ten. The vowels are A, E, I, O and U. Don’t put “a”, “an”, “any”, “each”, “every” or “all” in front of a letter that’s named by its place, even with “initial” or “final” between them, since “a fifth letter” could be read two ways.",
     examples: [
       "E",
       "the letter E",
