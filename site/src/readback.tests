@@ -63,6 +63,15 @@ fn ribbons(tab: BrowserTab, park: Park, sign: Int) -> List<(Int, Int)> {
   })
 }
 
+// The boards that have been cut out of one of the chosen sign's ribbons.
+fn boards_hiding(tab: BrowserTab, park: Park, ribbon: Int) -> List<Int> {
+  clip = tab.attribute(css(".in-front .ribbon:nth-child({ribbon + 1})"), "clip-path") else ""
+  outline = tab.attribute(css("{clip.trim_prefix("url(").trim_suffix(")")} path"), "d") else ""
+  List.filled_by(park.size(), sign => sign).filter(sign => {
+    outline.contains("M{origin_of(tab, "#sign-{sign + 1}").plus(0.0, 12.0).pair()}")
+  })
+}
+
 // The sign has to be the chosen one.
 fn expect_sign(tab: BrowserTab, park: Park, sign: Int, words: [Text]) {
   expected = tape(park, sign, words)
@@ -72,6 +81,10 @@ fn expect_sign(tab: BrowserTab, park: Park, sign: Int, words: [Text]) {
   expect tab.attribute("Sign {sign + 1}", "aria-description")
     == "{words.join(" ")}. {expected.size.with_noun("violation", "violations")}."
   expect ribbons(tab, park, sign) == expected
+  for ribbon, (_, offended) in expected {
+    untied = List.filled_by(park.size(), it => it).filter(it => it != sign and it != offended)
+    expect boards_hiding(tab, park, ribbon) == untied
+  }
 }
 
 fn expect_desk(tab: BrowserTab, park: Park, sign: Int, words: [Text]) {

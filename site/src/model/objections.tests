@@ -19,7 +19,12 @@ pub fn objections_to_signs(speaker: Speaker, phrase: [Text]) -> List<Objection> 
 
 // A letter that's named by its place is always at the end of its phrase, so this works backward.
 pub fn objections_to_spelling(phrase: [Text]) -> List<Objection> {
-  words = phrase.map(word => if word is "an" | "any" | "each" | "every" | "all" { "a" } else { headword(word) })
+  words = phrase.map(word => if word is "an" | "any" | "each" | "every" | "all" {
+    "a"
+  } else {
+    headword(word)
+  })
+
   in_front = match words {
     [.., nth, "letter" | "vowel"] if ordinal(nth) is not none => words[..words.size - 2]
     [.., "letter", "after" | "past" | "before", _] => words[..words.size - 3]

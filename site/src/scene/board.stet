@@ -7,6 +7,13 @@ import ./lettering { SetWord, set_wording }
 // The middle of a sign's number, from its board's corner.
 pub const badge = Point { x: 24.0, y: 13.0 }
 
+// A path round a board, its lower edge and the top of its number.
+pub fn silhouette(corner: Point) -> Text {
+  (across, down) = (board_width - 24.0, board_height - 20.0)
+  "M{corner.plus(0.0, 12.0).pair()}a12 12 0 0 1 10-12a19 19 0 0 1 28 0h{across - 26.0}"
+    + "a12 12 0 0 1 12 12v{down}a12 12 0 0 1-12 12h{-across}a12 12 0 0 1-12-12Z"
+}
+
 pub view Board(
   sign: Int,
   post: Post,

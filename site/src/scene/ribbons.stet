@@ -1,6 +1,7 @@
 // The tape that runs from each offending word to the number of the sign that it offends.
+import ../layout { Post }
 import ../visit { Visit }
-import ./board { badge }
+import ./board { badge, silhouette }
 import ./geometry { Frame, Point }
 import ./lettering { set_wording }
 
@@ -8,15 +9,38 @@ pub view Ribbons(visit: Visit, sign: Int, frame: Frame, is_in_front: Bool) {
   live posts = visit.park.layout.posts
   live lettering = set_wording(visit.hung[sign])
 
+  // A ribbon in front is cut away where it crosses a board that it isn't tied to.
+  if is_in_front {
+    for offended in 0..@posts.size {
+      <clipPath id="ribbon-room-{offended + 1}">
+        <path clip-rule="evenodd" d={room_between(sign, offended, @posts, frame)}/>
+      </clipPath>
+    }
+  }
   <g class="ribbons" class.in-front={is_in_front} aria-hidden="true">
     for violation in visit.violations(sign) key (violation.at, violation.offended) {
       word = @lettering.words[violation.at]
       bow = frame.corner(@posts[sign])
         .plus(word.x + word.width + 2.0, word.y - @lettering.font_size * 0.56)
       knot = frame.corner(@posts[violation.offended]).plus(badge.x, badge.y)
-      <path class="ribbon" pathLength="1" d={slack_line(bow, knot, violation.at)}/>
+      <path
+        class="ribbon"
+        pathLength="1"
+        clip-path={if is_in_front { "url(#ribbon-room-{violation.offended + 1})" }}
+        d={slack_line(bow, knot, violation.at)}
+      />
     }
   </g>
+}
+
+// The whole picture, with a hole for each board but these two.
+fn room_between(sign: Int, offended: Int, posts: [Post], frame: Frame) -> Text {
+  var outline = "M0 0H{frame.width}V{frame.height}H0Z"
+  for other, post in posts {
+    if other != sign and other != offended { outline.add(silhouette(frame.corner(post))) }
+  }
+
+  outline
 }
 
 // A longer ribbon sags further, and each word's sags a little differently so that they part. It
