@@ -1,5 +1,6 @@
 // What the inspector makes of the text in the player's field, which may be anything at all.
 import ./inspection { Violation, Wording, inspect, is_in_reading_order, is_real }
+import ./layout { Layout }
 import ./order { Order, Reading, read_sign }
 import ./park { Park }
 import ./vocabulary { is_known, split_words }
@@ -49,10 +50,17 @@ pub fn examine(park: Park, sign: Int, text: Str) -> Draft {
     == (park.is_faithful(sign, result.words)
       and inspect(park.orders, sign, result.words).is_empty())
 
+  examine_among(park.layout, park.orders, sign, text)
+}
+
+// The same, for signs that needn't make up an approved park.
+pub fn examine_among(layout: Layout, orders: [Order], sign: Int, text: Str) -> Draft {
+  require 0 <= sign < orders.size
+
   words = split_words(text)
-  violations = inspect(park.orders, sign, words)
-  verdict: Verdict = match read_sign(park.layout, sign, words) {
-    :understood(order) if order != park.orders[sign] => :different_order(order)
+  violations = inspect(orders, sign, words)
+  verdict: Verdict = match read_sign(layout, sign, words) {
+    :understood(order) if order != orders[sign] => :different_order(order)
     :understood(_) => if violations.is_empty() { :lawful } else { :unlawful }
     other => :unreadable(other)
   }
