@@ -5,6 +5,7 @@ import ./desk/desk { Desk }
 import ./game
 import ./phrasebook/phrasebook { Phrasebook }
 import ./progress { Progress }
+import ./scene/faces { faces_of }
 import ./scene/scene { Scene }
 import ./tour { Opening, ParkList, StartOver }
 
@@ -41,7 +42,9 @@ view Page() {
     <div class="picture">
       <Scene
         key={game.park}
-        visit={game.visit}
+        layout={game.puzzle.park.layout}
+        faces={faces_of(game.visit)}
+        is_open={@is_open}
         weather={game.puzzle.weather}
         frame={if @window_width < phone_width { :tall } else { :wide }}
         selected={game.sign}

@@ -11,7 +11,7 @@ pub view Certificate(name: Str, visit: Visit) {
       for sign, words in visit.hung key sign {
         passed = visit.park.passed[sign]
         <li>
-          <Number park={visit.park} sign={sign}/>
+          <Number layout={visit.park.layout} sign={sign}/>
           <div>
             <del>{as_written(visit.park.originals[sign])}</del>
             <strong>{as_written(words)}</strong>

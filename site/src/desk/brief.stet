@@ -1,4 +1,5 @@
 // What a sign has to say, and what it has to obey while saying it.
+import ../layout { Layout }
 import ../park { Park }
 import ../speech { audience_text, rule_text }
 
@@ -7,7 +8,7 @@ pub view Brief(park: Park, sign: Int) {
   live order = park.orders[sign]
 
   <h2>
-    <Number park={park} sign={sign}/>
+    <Number layout={park.layout} sign={sign}/>
     " The {@post.color.name} sign {@post.ground.place}"
   </h2>
   <dl class="brief">
@@ -22,7 +23,7 @@ pub view Brief(park: Park, sign: Int) {
         for giver, duty in park.orders key giver {
           if not duty.audience.signs.has(sign) { continue }
           <li>
-            <Number park={park} sign={giver}/>
+            <Number layout={park.layout} sign={giver}/>
             <span>
               " {rule_text(duty.ban)}"
               if duty.audience.topic is some(topic) { <em>", if it mentions {topic.name}"</em> }
@@ -35,6 +36,6 @@ pub view Brief(park: Park, sign: Int) {
 }
 
 // A sign's number, in its paint.
-pub view Number(park: Park, sign: Int) {
-  <span class="disc paint-{park.layout.posts[sign].color.name}">"{sign + 1}"</span>
+pub view Number(layout: Layout, sign: Int) {
+  <span class="disc paint-{layout.posts[sign].color.name}">"{sign + 1}"</span>
 }

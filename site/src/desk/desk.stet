@@ -1,7 +1,7 @@
 // Where the chosen sign is reworded.
 import icons { Icon }
 import ../game
-import ../speech { as_written }
+import ../speech { as_written, verdict_text }
 import ../vocabulary { split_words }
 import ./brief { Brief }
 import ./findings { Citations, Remark }
@@ -28,17 +28,17 @@ pub view Desk(children: view()) {
     ></textarea>
     <Tiles
       key={game.sign}
-      park={@park}
+      layout={@park.layout}
       sign={game.sign}
       draft={game.draft}
       is_mid_word={not game.text.ends_with(" ")}
       on.change={game.write_words(value)}
     />
-    <Remark park={@park} sign={game.sign} draft={game.draft}/>
+    <Remark verdict={game.draft.verdict} text={verdict_text(game.draft, @park.orders[game.sign])}/>
     children()
     <Actions key={game.sign}/>
     <Refused/>
-    <Citations park={@park} draft={game.draft}/>
+    <Citations orders={@park.orders} draft={game.draft}/>
   </section>
 }
 

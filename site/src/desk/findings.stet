@@ -1,27 +1,27 @@
 // The inspector's verdict on a draft, and a citation for each piece of tape.
 import ../draft { Draft, Verdict }
-import ../park { Park }
+import ../order { Order }
 import ../scene/inspector { Mood, Portrait }
-import ../speech { offense_text, verdict_text }
+import ../speech { offense_text }
 
-pub view Remark(park: Park, sign: Int, draft: Draft) {
+pub view Remark(verdict: Verdict, text: Str, id_suffix: HtmlName = "") {
   <div class="speech">
-    <Portrait mood={mood_for(draft.verdict)}/>
-    <p id="verdict" role="status" class.lawful={draft.verdict == :lawful}>
-      {verdict_text(draft, park.orders[sign])}
+    <Portrait mood={mood_for(verdict)}/>
+    <p id="verdict{id_suffix}" class="verdict" role="status" class.lawful={verdict == :lawful}>
+      {text}
     </p>
   </div>
 }
 
-pub view Citations(park: Park, draft: Draft) {
+pub view Citations(orders: List<Order>, draft: Draft, id_suffix: HtmlName = "") {
   if not draft.violations.is_empty() {
-    <ul id="citations" aria-label="Violations">
+    <ul id="citations{id_suffix}" aria-label="Violations">
       for violation in draft.violations key (violation.at, violation.offended) {
         word = draft.words[violation.at]
         <li>
           <b>{word.upper_ascii()}</b>
           " offends sign {violation.offended + 1}: "
-          "it {offense_text(park.orders[violation.offended].ban, word)}."
+          "it {offense_text(orders[violation.offended].ban, word)}."
         </li>
       }
     </ul>

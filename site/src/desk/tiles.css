@@ -1,4 +1,4 @@
-#tiles { display: grid; gap: 0.6rem; outline: none }
+.tiles { display: grid; gap: 0.6rem; outline: none }
 .words, .tray { display: flex; flex-wrap: wrap; align-items: center }
 .words { gap: 0.7rem 0.35rem; padding-top: 0.2rem }
 

@@ -2,7 +2,6 @@
 import icons { Icon }
 import ../draft { Draft }
 import ../layout { Layout }
-import ../park { Park }
 import ../speech { quoted }
 import ../suggestions { Offer, alternatives, continuation, synonyms }
 import ./brief { Number }
@@ -10,7 +9,15 @@ import ./brief { Number }
 // The tile that was pressed. It's open only for as long as the words stay the same.
 data Pick { at: Int, words: List<Text> }
 
-pub view Tiles(park: Park, sign: Int, draft: Draft, is_mid_word: Bool, on.change: List<Text>) {
+// `id_suffix` keeps two sets of tiles on one screen apart.
+pub view Tiles(
+  layout: Layout,
+  sign: Int,
+  draft: Draft,
+  is_mid_word: Bool,
+  id_suffix: HtmlName = "",
+  on.change: List<Text>,
+) {
   var pick: Pick? = none
   live open_at: Int? = if @pick is some(pick) and pick.words == draft.words {
     pick.at
@@ -27,7 +34,7 @@ pub view Tiles(park: Park, sign: Int, draft: Draft, is_mid_word: Bool, on.change
   fn swap(at: Int, replacement: List<Text>) {
     @pick = none
     on.change(draft.words[..at] + replacement + draft.words[at + 1..])
-    Window.focus(if replacement.is_empty() { "tiles" } else { "tile-{at}" })
+    Window.focus(if replacement.is_empty() { "tiles{id_suffix}" } else { "tile-{at}{id_suffix}" })
   }
 
   // Taking a series opens its tile, so that the rest of the series is on offer.
@@ -37,12 +44,19 @@ pub view Tiles(park: Park, sign: Int, draft: Draft, is_mid_word: Bool, on.change
     on.change(words)
   }
 
-  <div id="tiles" role="group" aria-label="Words" tabindex="-1" on.keydown.escape={@pick = none}>
+  <div
+    id="tiles{id_suffix}"
+    class="tiles"
+    role="group"
+    aria-label="Words"
+    tabindex="-1"
+    on.keydown.escape={@pick = none}
+  >
     <div class="words">
       for at, word in draft.words key at {
         tape = draft.violations.filter(violation => violation.at == at)
         <button
-          id="tile-{at}"
+          id="tile-{at}{id_suffix}"
           class="plain tile"
           class.taped={not tape.is_empty()}
           class.puzzling={draft.stumbled_at() == at}
@@ -53,7 +67,7 @@ pub view Tiles(park: Park, sign: Int, draft: Draft, is_mid_word: Bool, on.change
           <span class="text">{word}</span>
           <span class="tags">
             for violation in tape key violation.offended {
-              <Number park={park} sign={violation.offended}/>
+              <Number layout={layout} sign={violation.offended}/>
             }
           </span>
         </button>
@@ -61,13 +75,7 @@ pub view Tiles(park: Park, sign: Int, draft: Draft, is_mid_word: Bool, on.change
     </div>
     <div class="tray">
       if @open_at is some(at) {
-        <Swaps
-          layout={park.layout}
-          sign={sign}
-          words={draft.words}
-          at={at}
-          on.swap={swap(at, value)}
-        />
+        <Swaps layout={layout} sign={sign} words={draft.words} at={at} on.swap={swap(at, value)}/>
       } else if not draft.is_faithful() and not @next.offers.is_empty() {
         <Offers offers={@next.offers} on.accept={accept(value)}/>
       } else {

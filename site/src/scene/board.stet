@@ -1,6 +1,6 @@
 // One sign, with tape on the words that break an order.
-import ../inspection { Violation }
 import ../layout { Post }
+import ./faces { Face }
 import ./geometry { Point, board_height, board_width, header_height, leg_height }
 import ./lettering { SetWord, set_wording }
 
@@ -18,8 +18,7 @@ pub view Board(
   sign: Int,
   post: Post,
   corner: Point,
-  words: List<Text>,
-  violations: List<Violation>,
+  face: Face,
   is_selected: Bool,
   on.select,
 ) {
@@ -31,7 +30,7 @@ pub view Board(
     role="button"
     tabindex="0"
     aria-label="Sign {sign + 1}"
-    aria-description={describe(words, violations)}
+    aria-description={describe(face)}
     aria-pressed={is_selected}
     on.click={on.select()}
     on.keydown.enter.prevent={on.select()}
@@ -68,10 +67,9 @@ pub view Writing(
   sign: Int,
   post: Post,
   corner: Point,
-  words: List<Text>,
-  violations: List<Violation>,
+  face: Face,
 ) {
-  live lettering = set_wording(words)
+  live lettering = set_wording(face.words)
 
   <g
     class="writing paint-{post.color.name}"
@@ -81,14 +79,14 @@ pub view Writing(
   >
     <text class="paint-name" x="50" y="20.5">{post.color.name}</text>
     for at, word in @lettering.words key at {
-      <Word word={word} size={@lettering.font_size} is_taped={violations.any(it => it.at == at)}/>
+      <Word word={word} size={@lettering.font_size} is_taped={face.violations.any(it => it.at == at)}/>
     }
-    if violations.is_empty() { <Stamp/> }
+    if face.is_lawful { <Stamp/> }
   </g>
 }
 
-fn describe(words: [Text], violations: [Violation]) -> Text {
-  "{words.join(" ")}. {violations.size.with_noun("violation", "violations")}."
+fn describe(face: Face) -> Text {
+  "{face.words.join(" ")}. {face.violations.size.with_noun("violation", "violations")}."
 }
 
 // The tape is always drawn, so that it can be seen to fall off.

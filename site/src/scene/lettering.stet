@@ -13,11 +13,14 @@ const capital_widths = [
   722, 778, 667, 778, 722, 667, 611, 722, 667, 944, 667, 667, 611,
 ]
 
+// A sign in the workshop can have any character on it.
+const other_width = 722
+
 // `x` is the word's left edge and `y` is its middle, from the board's top left corner.
 pub data SetWord { text: Text, x: F64, y: F64, width: F64 }
 pub data Lettering { font_size: F64, words: List<SetWord> }
 
-// Uses the largest letters that fit. The words have to be from the vocabulary.
+// Uses the largest letters that fit.
 pub fn set_wording(words: [Text]) -> Lettering {
   var size = 23.0
   while not fits(words, size) { size -= 1.0 }
@@ -43,6 +46,7 @@ pub fn set_wording(words: [Text]) -> Lettering {
 fn fits(words: [Text], size: F64) -> Bool {
   height = F64(break_lines(words, size).size) * size * line_spacing
   height <= board_height - header_height - margin
+    and words.all(word => word_width(word, size) <= board_width - 2.0 * margin)
 }
 
 fn break_lines(words: [Text], size: F64) -> List<List<Text>> {
@@ -62,5 +66,10 @@ fn line_width(line: [Text], size: F64) -> F64 {
 }
 
 fn word_width(word: Str, size: F64) -> F64 {
-  F64(word.bytes.sum(letter => capital_widths[letter - 'a'])) * size / 1000.0
+  var width = 0
+  for c in word.chars {
+    width += if c is 'a'..='z' { capital_widths[Int(c) - Int('a')] } else { other_width }
+  }
+
+  F64(width) * size / 1000.0
 }

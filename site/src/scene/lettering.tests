@@ -23,3 +23,11 @@ test "every word stays on the board, clear of the one before it" (picks: List<u1
     expect word.x > before.x + before.width or word.y > before.y + lettering.font_size
   }
 }
+
+test "whatever is typed in the workshop stays on the board" {
+  text = each("café 42 & 🌳", "w".repeat(240), "w ".repeat(120), "")
+  for word in set_wording(split_words(text)).words {
+    expect 0.0 < word.x < word.x + word.width < board_width
+    expect header_height < word.y < board_height
+  }
+}

@@ -1,28 +1,27 @@
 // The tape that runs from each offending word to the number of the sign that it offends.
 import ../layout { Post }
-import ../visit { Visit }
 import ./board { badge, silhouette }
+import ./faces { Face }
 import ./geometry { Frame, Point }
 import ./lettering { set_wording }
 
-pub view Ribbons(visit: Visit, sign: Int, frame: Frame, is_in_front: Bool) {
-  live posts = visit.park.layout.posts
-  live lettering = set_wording(visit.hung[sign])
+pub view Ribbons(posts: List<Post>, face: Face, sign: Int, frame: Frame, is_in_front: Bool) {
+  live lettering = set_wording(face.words)
 
   // A ribbon in front is cut away where it crosses a board that it isn't tied to.
   if is_in_front {
-    for offended in 0..@posts.size {
+    for offended in 0..posts.size {
       <clipPath id="ribbon-room-{offended + 1}">
-        <path clip-rule="evenodd" d={room_between(sign, offended, @posts, frame)}/>
+        <path clip-rule="evenodd" d={room_between(sign, offended, posts, frame)}/>
       </clipPath>
     }
   }
   <g class="ribbons" class.in-front={is_in_front} aria-hidden="true">
-    for violation in visit.violations(sign) key (violation.at, violation.offended) {
+    for violation in face.violations key (violation.at, violation.offended) {
       word = @lettering.words[violation.at]
-      bow = frame.corner(@posts[sign])
+      bow = frame.corner(posts[sign])
         .plus(word.x + word.width + 2.0, word.y - @lettering.font_size * 0.56)
-      knot = frame.corner(@posts[violation.offended]).plus(badge.x, badge.y)
+      knot = frame.corner(posts[violation.offended]).plus(badge.x, badge.y)
       <path
         class="ribbon"
         pathLength="1"

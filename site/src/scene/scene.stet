@@ -1,16 +1,16 @@
 // The picture of a park.
+import ../layout { Layout }
 import ../puzzle { Weather }
-import ../visit { Visit }
 import ./board { Board, Writing }
+import ./faces { Face }
 import ./gates { Gates, Visitors }
 import ./geometry { Frame }
 import ./grounds { Backdrop, Footpath, Plot }
 import ./inspector { Inspector }
 import ./ribbons { Ribbons }
 
-pub view Scene(visit: Visit, weather: Weather, frame: Frame, selected: Int, on.select: Int) {
-  live posts = visit.park.layout.posts
-  live is_open = visit.are_gates_open()
+pub view Scene(layout: Layout, faces: List<Face>, is_open: Bool, weather: Weather, frame: Frame, selected: Int, on.select: Int) {
+  live posts = layout.posts
   live foot = frame.foot(@posts[selected])
   live is_on_right = @foot.x > frame.width / 2.0
 
@@ -22,42 +22,40 @@ pub view Scene(visit: Visit, weather: Weather, frame: Frame, selected: Int, on.s
   >
     <g aria-hidden="true">
       <Backdrop frame={frame}/>
-      for at, (a, b) in visit.park.layout.paths key at {
+      for at, (a, b) in layout.paths key at {
         <Footpath from={frame.foot(@posts[a])} to={frame.foot(@posts[b])}/>
       }
       for sign, post in @posts key sign { <Plot ground={post.ground} at={frame.foot(post)}/> }
     </g>
     // Only the chosen sign's ribbons run in front of the boards, or there'd be too many to follow.
     for sign in 0..@posts.size if sign != selected {
-      <Ribbons visit={visit} sign={sign} frame={frame} is_in_front={false}/>
+      <Ribbons posts={@posts} face={faces[sign]} sign={sign} frame={frame} is_in_front={false}/>
     }
     for sign, post in @posts key sign {
       <Board
         sign={sign}
         post={post}
         corner={frame.corner(post)}
-        words={visit.hung[sign]}
-        violations={visit.violations(sign)}
+        face={faces[sign]}
         is_selected={sign == selected}
         on.select={on.select(sign)}
       />
     }
-    <Ribbons key={selected} visit={visit} sign={selected} frame={frame} is_in_front={true}/>
+    <Ribbons key={selected} posts={@posts} face={faces[selected]} sign={selected} frame={frame} is_in_front={true}/>
     for sign, post in @posts key sign {
       <Writing
         sign={sign}
         post={post}
         corner={frame.corner(post)}
-        words={visit.hung[sign]}
-        violations={visit.violations(sign)}
+        face={faces[sign]}
       />
     }
     <Inspector
       at={@foot.plus(if @is_on_right { -116.0 } else { 116.0 }, 42.0)}
       faces_left={not @is_on_right}
-      mood={if visit.violations(selected).is_empty() { :pleased } else { :stern }}
+      mood={if faces[selected].is_lawful { :pleased } else { :stern }}
     />
-    <Gates frame={frame} is_open={@is_open}/>
-    <Visitors frame={frame} posts={@posts} are_admitted={@is_open}/>
+    <Gates frame={frame} is_open={is_open}/>
+    <Visitors frame={frame} posts={@posts} are_admitted={is_open}/>
   </svg>
 }
