@@ -6,16 +6,24 @@ import ./game
 import ./phrasebook/phrasebook { Phrasebook }
 import ./progress { Progress }
 import ./scene/faces { faces_of }
+import ./scene/geometry { Frame }
 import ./scene/scene { Scene }
+import ./screen
 import ./tour { Opening, ParkList, StartOver }
+import ./workshop/bench
+import ./workshop/workshop { ClearPlan, Grounds, Preview, SignBench }
 
 // A park's wordings are only thrown away once the player has said yes.
 claim before Progress.forget(_, _) { dialog.confirm returned true }
+
+// So is the plan in the workshop.
+claim before bench.replace_plan(_) { dialog.confirm returned true }
 
 // A window that's narrower than this has the park turned on its side.
 const phone_width = 620
 
 var window_width = Window.size().0
+live frame: Frame = if @window_width < phone_width { :tall } else { :wide }
 
 task follow_window {
   loop {
@@ -31,9 +39,18 @@ fn choose_sign(sign: Int) {
 }
 
 view Page() {
+  <header class="masthead"><h1>"The Park of Signs"</h1><ParkList/></header>
+  match screen.current {
+    :park => <ParkScreen/>
+    :workshop => <WorkshopScreen/>
+  }
+  <dialog.ConfirmDialog/>
+  <tooltips.Tooltips/>
+}
+
+view ParkScreen() {
   live is_open = game.visit.are_gates_open()
 
-  <header class="masthead"><h1>"The Park of Signs"</h1><ParkList/></header>
   <main>
     <hgroup class="welcome">
       <h2 id="park-name" tabindex="-1">{game.puzzle.name}</h2>
@@ -46,7 +63,7 @@ view Page() {
         faces={faces_of(game.visit)}
         is_open={@is_open}
         weather={game.puzzle.weather}
-        frame={if @window_width < phone_width { :tall } else { :wide }}
+        frame={@frame}
         selected={game.sign}
         on.select={choose_sign(value)}
       />
@@ -64,6 +81,21 @@ view Page() {
       <Phrasebook/>
     </div>
   </main>
-  <dialog.ConfirmDialog/>
-  <tooltips.Tooltips/>
+}
+
+view WorkshopScreen() {
+  <main>
+    <hgroup class="welcome">
+      <h2 id="workshop-name" tabindex="-1">"Workshop"</h2>
+      <p>
+        "Build a park of your own. Give each sign an original wording for the player to meet, and a passed wording that shows it can be made lawful."
+      </p>
+    </hgroup>
+    <div class="picture"><Grounds/><Preview frame={@frame}/></div>
+    <div class="side">
+      <SignBench/>
+      <footer><ClearPlan/></footer>
+    </div>
+    <div class="below"><Phrasebook/></div>
+  </main>
 }

@@ -3,6 +3,7 @@ import storage
 import ./catalog { puzzles }
 import ./draft { examine }
 import ./progress { Progress }
+import ./screen
 
 live store = storage.slot("park-of-signs", Progress {}, on.outside_change: drop_stale_drafts())
 
@@ -48,6 +49,7 @@ pub fn enter_park(chosen: Int) {
   @sign = 0
   @park = chosen
   @store.change(it => it.last_park = puzzles[chosen].name)
+  screen.show(:park)
 }
 
 pub fn select_sign(chosen: Int) { @sign = chosen }

@@ -1,4 +1,5 @@
-nav { display: flex; flex-wrap: wrap; gap: 0.35rem }
+nav { display: flex; flex-wrap: wrap; gap: 0.35rem; margin-left: auto }
+.places { display: flex; gap: 0.35rem }
 
 /* Each park is a little gateway, which turns green once it's open. */
 nav button {
@@ -16,7 +17,7 @@ nav button {
 }
 
 nav button.open { border-color: #1c7440; background: #1c7440; color: #fff }
-nav button[aria-current] { box-shadow: 0 3px 0 var(--paper), 0 6px 0 var(--tape) }
+button[aria-current] { box-shadow: 0 3px 0 var(--paper), 0 6px 0 var(--tape) }
 
 #opening {
   display: flex;

@@ -3,6 +3,7 @@ import icons { Icon }
 import widgets/dialog
 import ./catalog { puzzles }
 import ./game
+import ./screen
 
 pub view ParkList() {
   <nav aria-label="Parks">
@@ -13,7 +14,7 @@ pub view ParkList() {
         class.open={is_open}
         aria-label={puzzle.name}
         aria-description={if is_open { "Open" } else { "Closed" }}
-        aria-current={if park == game.park { "true" }}
+        aria-current={if screen.current == :park and park == game.park { "true" }}
         data-tip={if is_open { "{puzzle.name} (open)" } else { puzzle.name }}
         on.click={game.enter_park(park)}
       >
@@ -21,6 +22,12 @@ pub view ParkList() {
       </button>
     }
   </nav>
+  <div class="places">
+    <button class="small" aria-current={if screen.current == :workshop { "page" }} on.click={screen.show(:workshop)}>
+      <Icon name={icons.hammer}/>
+      "Workshop"
+    </button>
+  </div>
 }
 
 pub view Opening() {

@@ -1,3 +1,5 @@
+import json
+import test_tabs { BrowserTab, open_blank_tab }
 import ./plan { Change, Plan, PlannedSign }
 
 pub const tea_lawn = Plan {
@@ -30,4 +32,14 @@ pub fn misshapen_plans() -> List<Plan> {
     Plan { ..tea_lawn, signs: [first, PlannedSign { ..second, plot: :top_right }], paths: [(:top_left, :top_right)] },
     Plan { ..tea_lawn, signs: [first, PlannedSign { ..second, plot: :bottom_middle }], paths: [(:top_left, :bottom_middle)] },
   ]
+}
+
+pub const workshop_key = "park-of-signs/workshop"
+
+// Opens the workshop with this plan in it.
+pub fn open_workshop(plan: Plan) -> BrowserTab {
+  tab = open_blank_tab()
+  tab.store(:local, workshop_key, json.encode(plan))
+  tab.visit("/?screen=workshop")
+  tab
 }

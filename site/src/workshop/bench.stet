@@ -1,0 +1,29 @@
+// The workshop's state: its one plan, and which sign is being worked on.
+import storage
+import ./approval { review }
+import ./plan { Change, Plan, Plot, blank_plan }
+
+// It has a key of its own, so saving it can't touch a park or anyone's progress.
+live store = storage.slot("park-of-signs/workshop", blank_plan())
+
+var chosen = Plot.top_left
+
+pub live plan = @store.value.repaired()
+pub live findings = review(@plan)
+
+// Another tab may have removed the chosen sign.
+pub live sign = @plan.signs.find_where(it => it.plot == @chosen) else 0
+
+pub fn select_plot(plot: Plot) { @chosen = plot }
+
+pub fn change(change: Change) {
+  @store.change(it => {
+    it = it.repaired()
+    it.apply(change)
+  })
+}
+
+pub fn replace_plan(new_plan: Plan) {
+  @chosen = :top_left
+  @store.set(new_plan.repaired())
+}

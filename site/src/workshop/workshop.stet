@@ -1,0 +1,124 @@
+// Where a plan is drawn up.
+import icons { Icon }
+import widgets/dialog
+import ../desk/brief { Number }
+import ../layout { Color, Ground }
+import ../puzzle { Weather }
+import ../scene/faces { Face }
+import ../scene/geometry { Frame }
+import ../scene/scene { Scene }
+import ./approval { longest_name }
+import ./bench
+import ./plan { PlannedSign, blank_plan, fewest_signs }
+import ./site_map { SiteMap }
+
+pub view Grounds() {
+  <section id="grounds" class="sheet" aria-label="The plan">
+    <div class="stack">
+      <label>
+        "Name"
+        <input
+          autocomplete="off"
+          placeholder="Up to {longest_name} characters"
+          value={bench.plan.name}
+          on.input={bench.change(:name(value))}
+        />
+      </label>
+      <label>
+        "Weather"
+        <select value={bench.plan.weather} on.change={bench.change(:weather(value))}>
+          for weather in Weather.all { <option value={weather.name}>{weather.name}</option> }
+        </select>
+      </label>
+    </div>
+    <div>
+      <SiteMap/>
+      <small>
+        "Press a plot to put up a sign. Tick a box between two signs to join them by a path."
+      </small>
+    </div>
+  </section>
+}
+
+// The park as a player will meet it.
+pub view Preview(frame: Frame) {
+  live faces = bench.findings.originals.map(it => Face {
+    words: it.words,
+    violations: it.violations,
+    is_lawful: it.verdict == :lawful,
+  })
+
+  fn choose(sign: Int) {
+    bench.select_plot(bench.plan.signs[sign].plot)
+    Window.scroll_into_view("sign-heading")
+  }
+
+  <Scene
+    layout={bench.findings.layout}
+    faces={@faces}
+    is_open={@faces.all(face => face.is_lawful)}
+    weather={bench.plan.weather}
+    frame={frame}
+    selected={bench.sign}
+    on.select={choose(value)}
+  />
+}
+
+pub view SignBench() {
+  live planned = bench.plan.signs[bench.sign]
+
+  <section id="bench" class="sheet" aria-label="The sign that you’re building">
+    <header>
+      <h2 id="sign-heading">
+        <Number layout={bench.findings.layout} sign={bench.sign}/>
+        " The {@planned.plot.label} sign"
+      </h2>
+      <button
+        class="ghost small"
+        disabled={bench.plan.signs.size <= fewest_signs}
+        on.click={remove_sign(@planned)}
+      >
+        <Icon name={icons.trash_2}/>
+        "Remove sign"
+      </button>
+    </header>
+    <div class="pair">
+      <label>
+        "Paint"
+        <select value={@planned.color} on.change={bench.change(:paint(@planned.plot, value))}>
+          for color in Color.all { <option value={color.name}>{color.name}</option> }
+        </select>
+      </label>
+      <label>
+        "Ground"
+        <select value={@planned.ground} on.change={bench.change(:ground(@planned.plot, value))}>
+          for ground in Ground.all { <option value={ground.name}>{ground.name}</option> }
+        </select>
+      </label>
+    </div>
+  </section>
+}
+
+// The focus goes to the empty plot, so that a second press can't remove another sign.
+fn remove_sign(sign: PlannedSign) {
+  bench.change(:remove_sign(sign.plot))
+  bench.select_plot(bench.plan.signs[0].plot)
+  Window.focus("plot-{sign.plot.name}")
+}
+
+pub view ClearPlan() {
+  <button class="ghost small" on.click={await confirm_clearing()}>
+    <Icon name={icons.rotate_ccw}/>
+    "Clear the plan"
+  </button>
+}
+
+fn confirm_clearing() {
+  is_sure = await dialog.confirm(
+    "Clear the plan?",
+    detail: "Its name, signs and paths will be lost.",
+    accept: "Clear",
+    is_destructive: true,
+  )
+  if is_sure { bench.replace_plan(blank_plan()) }
+}
