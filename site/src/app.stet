@@ -3,7 +3,7 @@ import widgets/tooltips
 import ./certificate { Certificate }
 import ./desk/desk { Desk }
 import ./game
-import ./phrasebook/phrasebook { Phrasebook }
+import ./phrasebook/phrasebook { Phrasebook, PhrasebookLink }
 import ./progress { Progress }
 import ./scene/faces { faces_of }
 import ./scene/geometry { Frame }
@@ -11,7 +11,7 @@ import ./scene/scene { Scene }
 import ./screen
 import ./tour { Opening, ParkList, StartOver }
 import ./workshop/bench
-import ./workshop/workshop { ClearPlan, Grounds, Preview, SignBench }
+import ./workshop/workshop { Approval, ClearPlan, Grounds, Preview, SignBench }
 
 // A park's wordings are only thrown away once the player has said yes.
 claim before Progress.forget(_, _) { dialog.confirm returned true }
@@ -94,8 +94,8 @@ view WorkshopScreen() {
     <div class="picture"><Grounds/><Preview frame={@frame}/></div>
     <div class="side">
       <SignBench/>
-      <footer><ClearPlan/></footer>
+      <footer><PhrasebookLink/><ClearPlan/></footer>
     </div>
-    <div class="below"><Phrasebook/></div>
+    <div class="below"><Approval/><Phrasebook/></div>
   </main>
 }

@@ -4,6 +4,7 @@ import ./catalog { puzzles }
 import ./draft { examine }
 import ./progress { Progress }
 import ./screen
+import ./vocabulary { field_text }
 
 live store = storage.slot("park-of-signs", Progress {}, on.outside_change: drop_stale_drafts())
 
@@ -41,9 +42,6 @@ pub live next_park = after(@park, puzzles.size).first_where(it => not @open_park
 fn after(start: Int, count: Int) -> List<Int> {
   List.filled_by(count - 1, step => (start + step + 1) % count)
 }
-
-// The space at the end leaves the field ready for another word.
-fn field_text(words: [Text]) -> Text { words.map(word => "{word} ").join("") }
 
 pub fn enter_park(chosen: Int) {
   @sign = 0

@@ -98,6 +98,12 @@ pub fn is_known(word: Str) -> Bool {
   Sense.all.any(sense => sense.has(word))
 }
 
+// How many characters a field for a wording holds. No sentence is as long.
+pub const longest_wording = 240
+
+// The space at the end leaves the field ready for another word.
+pub fn field_text(words: [Text]) -> Text { words.map(word => "{word} ").join("") }
+
 const apostrophe = ascii_set("'")
 
 // The inspector pays no attention to capitals or punctuation.

@@ -1,8 +1,9 @@
 // Where the chosen sign is reworded.
 import icons { Icon }
 import ../game
+import ../phrasebook/phrasebook { PhrasebookLink }
 import ../speech { as_written, verdict_text }
-import ../vocabulary { split_words }
+import ../vocabulary { longest_wording, split_words }
 import ./brief { Brief }
 import ./findings { Citations, Remark }
 import ./hint { Hint }
@@ -18,7 +19,7 @@ pub view Desk(children: view()) {
       id="wording"
       aria-label="Wording"
       rows="2"
-      maxlength="240"
+      maxlength={longest_wording}
       spellcheck="false"
       autocomplete="off"
       autocapitalize="off"
@@ -54,7 +55,7 @@ view Actions() {
       <Icon name={icons.lightbulb}/>
       "Hint"
     </button>
-    <a class="button ghost small" href="#phrasebook"><Icon name={icons.book_open}/>"Phrasebook"</a>
+    <PhrasebookLink/>
     if not game.draft.is_faithful() {
       <button class="ghost small" on.click={game.discard_draft()}>
         <Icon name={icons.undo_2}/>

@@ -1,4 +1,5 @@
 // Everything that the inspector can read.
+import icons { Icon }
 import widgets/tabs
 import ../vocabulary { Sense, Shelf }
 import ./entries { Chapter, entries }
@@ -47,6 +48,10 @@ pub view Phrasebook() {
       }
     </tabs.Panel>
   </section>
+}
+
+pub view PhrasebookLink() {
+  <a class="button ghost small" href="#phrasebook"><Icon name={icons.book_open}/>"Phrasebook"</a>
 }
 
 view Examples(chapter: Chapter, children: view()) {

@@ -1,5 +1,5 @@
 import json
-import test_tabs { BrowserTab, open_blank_tab }
+import test_tabs { BrowserTab, css, open_blank_tab }
 import ./plan { Change, Plan, PlannedSign }
 
 pub const tea_lawn = Plan {
@@ -42,4 +42,17 @@ pub fn open_workshop(plan: Plan) -> BrowserTab {
   tab.store(:local, workshop_key, json.encode(plan))
   tab.visit("/?screen=workshop")
   tab
+}
+
+pub fn write_sign(tab: BrowserTab, number: Int, original: Str, passed: Str) {
+  tab.click("Sign {number}")
+  tab.type("Original wording", original)
+  tab.type("Passed wording", passed)
+}
+
+// The obstacles that the workshop lists. It has to call the plan approved just when there are none.
+pub fn obstacles(tab: BrowserTab) -> List<Text> {
+  listed = tab.texts(css("#approval li"))
+  expect tab.texts(css("#approval h2")) == [if listed.is_empty() { "Approved" } else { "Not approved yet" }]
+  listed
 }

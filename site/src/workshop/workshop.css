@@ -9,3 +9,7 @@ input, select { width: 100%; min-width: 0 }
 header { display: flex; flex-wrap: wrap; align-items: center; justify-content: space-between; gap: 0.3rem }
 h2 { display: flex; align-items: center; gap: 0.55rem; margin: 0; font-size: 1.15rem; scroll-margin: 1.5rem 0 20rem }
 .pair { display: grid; grid-template-columns: 1fr 1fr; gap: 0.8rem }
+
+#approval > header { gap: 0.6rem }
+#approval h2 { font: 700 1.3rem var(--font-heading) }
+#approval.approved h2 { color: var(--lawful) }

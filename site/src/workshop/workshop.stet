@@ -9,8 +9,10 @@ import ../scene/geometry { Frame }
 import ../scene/scene { Scene }
 import ./approval { longest_name }
 import ./bench
-import ./plan { PlannedSign, blank_plan, fewest_signs }
+import ./obstacles { Obstacles }
+import ./plan { PlannedSign, Version, blank_plan, fewest_signs }
 import ./site_map { SiteMap }
+import ./wordings { WordingField }
 
 pub view Grounds() {
   <section id="grounds" class="sheet" aria-label="The plan">
@@ -96,6 +98,7 @@ pub view SignBench() {
         </select>
       </label>
     </div>
+    for version in Version.all { <WordingField key={@planned.plot} version={version}/> }
   </section>
 }
 
@@ -104,6 +107,21 @@ fn remove_sign(sign: PlannedSign) {
   bench.change(:remove_sign(sign.plot))
   bench.select_plot(bench.plan.signs[0].plot)
   Window.focus("plot-{sign.plot.name}")
+}
+
+pub view Approval() {
+  live is_approved = bench.findings.obstacles.is_empty()
+
+  <section id="approval" class="sheet" class.approved={@is_approved}>
+    <header>
+      <div role="status">
+        <h2>
+          if @is_approved { "Approved" } else { "Not approved yet" }
+        </h2>
+      </div>
+    </header>
+    <Obstacles review={bench.findings}/>
+  </section>
 }
 
 pub view ClearPlan() {
