@@ -39,8 +39,9 @@ test "every order is for at least one sign" {
   }
 }
 
-// Progress is saved under the park's name.
-test "no two parks have the same name" {
+// Progress has always been saved under the park's name.
+test "no two parks have the same name, which is each one's key" {
+  expect puzzles.all(puzzle => puzzle.key == puzzle.name)
   expect Set.of(puzzles.map(puzzle => puzzle.name)).size == puzzles.size
 }
 

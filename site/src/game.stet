@@ -70,7 +70,7 @@ pub fn start_park_over() {
   here = @park
   @sign = 0
   @drafts.retain((place, _) => place.0 != here)
-  @store.change(it => it.forget(puzzles[here]))
+  @store.change(it => it.forget(puzzles[here].key))
 }
 
 // A faithful draft is only a copy of what's on its sign, which another tab may now have changed.

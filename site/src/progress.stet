@@ -7,7 +7,7 @@ import ./puzzle { Puzzle }
 import ./visit { Visit }
 import ./vocabulary { split_words }
 
-// Parks are known by their names, and a sign by its park and its index.
+// Parks are known by their keys, and a sign by its park and its index.
 pub data Progress {
   last_park: Text = "",
   wordings: Map<Text, List<Text>> = Map(),
@@ -26,14 +26,14 @@ pub fn Progress.visit(self, puzzle: Puzzle) -> Visit {
 
   // A sign gets its saved wording if that's faithful, and otherwise has its original.
   claim every sign, words in result.hung {
-    words == match @wordings.get(puzzle.name)?.get(sign) {
+    words == match @wordings.get(puzzle.key)?.get(sign) {
       some(text) if puzzle.park.is_faithful(sign, split_words(text)) => split_words(text)
       else => puzzle.park.originals[sign]
     }
   }
 
   var visit = Visit(puzzle.park)
-  saved = @wordings.get(puzzle.name) else return visit
+  saved = @wordings.get(puzzle.key) else return visit
   for sign, text in saved {
     if sign < visit.hung.size { visit.hang(sign, split_words(text)) }
   }
@@ -43,7 +43,7 @@ pub fn Progress.visit(self, puzzle: Puzzle) -> Visit {
 
 // This is blank for a sign that has never been reworded.
 fn Progress.saved_text(self, puzzle: Puzzle, sign: Int) -> Text {
-  @wordings.get(puzzle.name)?.get(sign) else ""
+  @wordings.get(puzzle.key)?.get(sign) else ""
 }
 
 // What the sign said when it was last lawful.
@@ -54,7 +54,7 @@ pub fn Progress.solution(self, puzzle: Puzzle, sign: Int) -> Wording? {
   }
 
   if if_lawful(puzzle.park, sign, @saved_text(puzzle, sign)) is some(words) { return words }
-  if_lawful(puzzle.park, sign, try @taken_down.get((puzzle.name, sign)))
+  if_lawful(puzzle.park, sign, try @taken_down.get((puzzle.key, sign)))
 }
 
 fn if_lawful(park: Park, sign: Int, text: Str) -> Wording? {
@@ -77,7 +77,7 @@ fn if_lawful(park: Park, sign: Int, text: Str) -> Wording? {
 pub fn Progress.draft(self, puzzle: Puzzle, sign: Int) -> Text? {
   require 0 <= sign < puzzle.park.size()
 
-  text = try @drafts.get((puzzle.name, sign))
+  text = try @drafts.get((puzzle.key, sign))
   if puzzle.park.is_faithful(sign, split_words(text)) { none } else { text }
 }
 
@@ -89,11 +89,11 @@ pub fn Progress.refused(self, puzzle: Puzzle, sign: Int) -> List<Text> {
   claim every text: Text {
     result.has(text)
       == (is_refused(puzzle.park, sign, text)
-        and (@saved_text(puzzle, sign) == text or @taken_down.get((puzzle.name, sign)) == text))
+        and (@saved_text(puzzle, sign) == text or @taken_down.get((puzzle.key, sign)) == text))
   }
 
   var saved: List<Text> = [@saved_text(puzzle, sign)]
-  if @taken_down.get((puzzle.name, sign)) is some(text) and text != saved[0] { saved.push(text) }
+  if @taken_down.get((puzzle.key, sign)) is some(text) and text != saved[0] { saved.push(text) }
   saved.filter(text => is_refused(puzzle.park, sign, text))
 }
 
@@ -102,7 +102,7 @@ pub fn Progress.came_down(self, puzzle: Puzzle, sign: Int) -> Text? {
   require 0 <= sign < puzzle.park.size()
 
   text = @saved_text(puzzle, sign)
-  if @dismissed.get((puzzle.name, sign)) == text { return none }
+  if @dismissed.get((puzzle.key, sign)) == text { return none }
   if is_refused(puzzle.park, sign, text) { text } else { none }
 }
 
@@ -130,7 +130,7 @@ pub proof fn no_wording_is_hidden(progress: Progress, puzzle: Puzzle, sign: Int)
 
 pub fn Progress.write(edit self, puzzle: Puzzle, sign: Int, text: Str) {
   require 0 <= sign < puzzle.park.size()
-  claim differ_only_in(puzzle, self, old self)
+  claim differ_only_in(puzzle.key, self, old self)
 
   // A faithful wording is saved. No other text changes, even one that this build can't read.
   spec is_faithful = puzzle.park.is_faithful(sign, split_words(text))
@@ -146,7 +146,7 @@ pub fn Progress.write(edit self, puzzle: Puzzle, sign: Int, text: Str) {
   // Anything else becomes this sign's draft, and no other sign's.
   claim @draft(puzzle, sign) == if is_faithful { none } else { some(text) }
   claim every other: Int {
-    other == sign or @drafts.get((puzzle.name, other)) == (old @drafts).get((puzzle.name, other))
+    other == sign or @drafts.get((puzzle.key, other)) == (old @drafts).get((puzzle.key, other))
   }
 
   // Whatever goes up, a solution is only ever replaced by another.
@@ -163,15 +163,15 @@ pub fn Progress.write(edit self, puzzle: Puzzle, sign: Int, text: Str) {
 
   words = split_words(text)
   if not puzzle.park.is_faithful(sign, words) {
-    @drafts[(puzzle.name, sign)] = text
+    @drafts[(puzzle.key, sign)] = text
     return
   }
 
   @discard_draft(puzzle, sign)
   before = copy @saved_text(puzzle, sign)
-  if if_lawful(puzzle.park, sign, before) is not none { @taken_down[(puzzle.name, sign)] = before }
+  if if_lawful(puzzle.park, sign, before) is not none { @taken_down[(puzzle.key, sign)] = before }
 
-  edit texts = @wordings.get_or_insert(puzzle.name, [])
+  edit texts = @wordings.get_or_insert(puzzle.key, [])
   if texts.size <= sign { texts.grow_by(sign + 1 - texts.size, "") }
   texts[sign] = words.join(" ")
 }
@@ -182,49 +182,49 @@ pub fn Progress.clear_desk(edit self, puzzle: Puzzle, sign: Int) {
   claim @draft(puzzle, sign) is none and @came_down(puzzle, sign) is none
   claim identical(self, Progress { ..old self, drafts: @drafts, dismissed: @dismissed })
   claim every place: (Text, Int) {
-    if place != (puzzle.name, sign) {
+    if place != (puzzle.key, sign) {
       @drafts.get(place) == (old @drafts).get(place)
         and @dismissed.get(place) == (old @dismissed).get(place)
     }
   }
 
   @discard_draft(puzzle, sign)
-  if @came_down(puzzle, sign) is some(text) { @dismissed[(puzzle.name, sign)] = text }
+  if @came_down(puzzle, sign) is some(text) { @dismissed[(puzzle.key, sign)] = text }
 }
 
 fn Progress.discard_draft(edit self, puzzle: Puzzle, sign: Int) {
   claim identical(self, Progress { ..old self, drafts: @drafts })
   claim every place: (Text, Int) {
-    @drafts.get(place) == if place == (puzzle.name, sign) { none } else { (old @drafts).get(place) }
+    @drafts.get(place) == if place == (puzzle.key, sign) { none } else { (old @drafts).get(place) }
   }
 
-  _ = @drafts.swap_remove((puzzle.name, sign))
+  _ = @drafts.swap_remove((puzzle.key, sign))
 }
 
-pub fn Progress.forget(edit self, puzzle: Puzzle) {
-  claim not @wordings.has(puzzle.name)
+pub fn Progress.forget(edit self, key: Text) {
+  claim not @wordings.has(key)
   claim every sign: Int {
-    not @taken_down.has((puzzle.name, sign))
-      and not @drafts.has((puzzle.name, sign))
-      and not @dismissed.has((puzzle.name, sign))
+    not @taken_down.has((key, sign))
+      and not @drafts.has((key, sign))
+      and not @dismissed.has((key, sign))
   }
 
-  claim differ_only_in(puzzle, self, old self)
+  claim differ_only_in(key, self, old self)
 
-  _ = @wordings.swap_remove(puzzle.name)
-  @taken_down.retain((place, _) => place.0 != puzzle.name)
-  @drafts.retain((place, _) => place.0 != puzzle.name)
-  @dismissed.retain((place, _) => place.0 != puzzle.name)
+  _ = @wordings.swap_remove(key)
+  @taken_down.retain((place, _) => place.0 != key)
+  @drafts.retain((place, _) => place.0 != key)
+  @dismissed.retain((place, _) => place.0 != key)
 }
 
 // No work is lost in any other park.
-spec fn differ_only_in(puzzle: Puzzle, a: Progress, b: Progress) -> Bool {
-  every name: Text {
-    if name != puzzle.name {
-      a.wordings.get(name) == b.wordings.get(name) and every sign: Int {
-        a.taken_down.get((name, sign)) == b.taken_down.get((name, sign))
-          and a.drafts.get((name, sign)) == b.drafts.get((name, sign))
-          and a.dismissed.get((name, sign)) == b.dismissed.get((name, sign))
+spec fn differ_only_in(key: Text, a: Progress, b: Progress) -> Bool {
+  every other: Text {
+    if other != key {
+      a.wordings.get(other) == b.wordings.get(other) and every sign: Int {
+        a.taken_down.get((other, sign)) == b.taken_down.get((other, sign))
+          and a.drafts.get((other, sign)) == b.drafts.get((other, sign))
+          and a.dismissed.get((other, sign)) == b.dismissed.get((other, sign))
       }
     }
   }

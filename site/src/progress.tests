@@ -27,7 +27,7 @@ test "every sign keeps its last faithful wording and its solution, until its par
         if attempt == :passed { solved.add((at, sign)) }
       }
       :forget(at) => {
-        progress.forget(puzzles[at])
+        progress.forget(puzzles[at].key)
         expected[at] = puzzles[at].park.originals
         solved.retain(place => place.0 != at)
       }

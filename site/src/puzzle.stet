@@ -5,7 +5,8 @@ import ./vocabulary { split_words }
 
 pub type Weather = morning | noon | autumn | dusk | night
 
-pub data Puzzle { name: Text, welcome: Text, weather: Weather, park: Park, hints: List<Text> }
+// Progress is saved under `key`, since parks that players build may share a name.
+pub data Puzzle { key: Text, name: Text, welcome: Text, weather: Weather, park: Park, hints: List<Text> }
 
 pub data SignPlan { post: Post, original: Text, passed: Text, hint: Text }
 
@@ -35,5 +36,5 @@ pub fn build(
     }
   }
 
-  Puzzle { name, welcome, weather, park, hints: signs.map(sign => sign.hint) }
+  Puzzle { key: name, name, welcome, weather, park, hints: signs.map(sign => sign.hint) }
 }
