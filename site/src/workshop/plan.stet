@@ -1,5 +1,6 @@
 // A park as its builder has described it, which the inspector may or may not approve.
 import json { Json }
+import unicode
 import ../inspection { Wording }
 import ../layout { Color, Ground, Layout, Post }
 import ../puzzle { Weather }
@@ -116,6 +117,20 @@ pub fn Plan.repaired(self) -> Plan {
   }
 
   plan
+}
+
+// Two plans are of the same park just when they're equal once they've been tidied.
+pub fn Plan.tidied(self) -> Plan {
+  Plan {
+    name: unicode.trim(@name),
+    weather: @weather,
+    signs: @signs.map(sign => PlannedSign {
+      ..sign,
+      original: split_words(sign.original).join(" "),
+      passed: split_words(sign.passed).join(" "),
+    }),
+    paths: @paths.sorted_by(path => (Int(path.0), Int(path.1))),
+  }
 }
 
 pub fn Plan.layout(self) -> Layout {

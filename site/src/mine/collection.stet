@@ -1,0 +1,66 @@
+// My parks, as they're kept in the browser's storage. Each is a text under a key of its own, so a
+// save can't overwrite another park, and one that's damaged takes no other with it.
+import crc
+import json { Json }
+import ../puzzle { Puzzle }
+import ../workshop/approval { approve }
+import ../workshop/plan { Plan }
+
+// A park's progress is saved under the same key, which none of the eleven could have.
+pub const key_prefix = "park-of-signs/parks/"
+
+// Only the plan is saved, so the inspector has to approve it again each time that it's loaded.
+data Saved { number: u32, plan: Plan }
+
+Saved is Json { is_saved = true }
+
+// What's under each key that has the prefix.
+pub type Texts = Map<Text, Text>
+
+// `plan` is none if the text can't be read, and `puzzle` is none unless the plan is approved.
+pub data Entry { key key: Text, number: Int, plan: Plan?, puzzle: Puzzle? }
+
+// The parks in the order that they were added. Each keeps the number that it was given, unless two
+// tabs gave out the same one, so that's what tells two of a name apart.
+pub fn list_entries(texts: Texts) -> List<Entry> {
+  var entries: List<Entry> = []
+  for key, text in texts { entries.push(read_entry(key, text)) }
+  entries.sort_by(entry => (entry.plan is none, entry.number, entry.key[..]))
+
+  var last = 0
+  for edit entry in entries {
+    last = max(entry.number, last + 1)
+    entry.number = last
+  }
+
+  entries
+}
+
+fn read_entry(key: Text, text: Str) -> Entry {
+  saved = json.try_decode<Saved>(text)
+    else return Entry { key, number: 0, plan: none, puzzle: none }
+  Entry { key, number: saved.number, plan: saved.plan, puzzle: puzzle_for(key, saved.plan) }
+}
+
+fn puzzle_for(key: Text, plan: Plan) -> Puzzle? {
+  park = try approve(plan)
+  Puzzle { key, name: plan.name, welcome: "", weather: plan.weather, park, hints: [] }
+}
+
+// Where a park is already, or else what to save for it and where.
+pub type Place = known(key: Text) | fresh(key: Text, text: Text)
+
+pub fn place_for(texts: Texts, plan: Plan) -> Place {
+  wanted = plan.tidied()
+  var last: u32 = 0
+  for key, text in texts {
+    saved = json.try_decode<Saved>(text) else continue
+    if saved.plan.tidied() == wanted { return :known(key) }
+    last = max(last, saved.number)
+  }
+
+  // The key comes from the plan, so two tabs that add it at the same moment still list it once.
+  var key = "{key_prefix}{crc.crc32(0, json.encode(wanted)).hex(8)}"
+  while texts.has(key) { key.add("+") }
+  :fresh(key, json.encode(Saved { number: last.checked_add(1) else last, plan: wanted }))
+}

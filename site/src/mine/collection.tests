@@ -1,0 +1,88 @@
+import ../catalog { puzzles }
+import ../workshop/plan { Change }
+import ../workshop/samples { misshapen_plans, tea_lawn, tea_lawn_with }
+
+fn add(edit texts: Texts, plan: Plan) -> Text {
+  match place_for(texts, plan) {
+    :known(key) => key
+    :fresh(key, text) => {
+      expect not texts.has(key) and key.starts_with(key_prefix)
+      texts[key] = text
+      key
+    }
+  }
+}
+
+test "none of the eleven has a key like one of my parks" {
+  expect puzzles.all(puzzle => not puzzle.key.starts_with(key_prefix))
+}
+
+test "capitals, punctuation, outer spaces and the order that paths were laid in don't make a new park" {
+  (across, down) =
+    (Change.lay_path((:top_left, :top_middle)), Change.lay_path((:top_left, :bottom_left)))
+  var texts: Texts = Map()
+  first = add(edit texts, tea_lawn_with([:add_sign(:bottom_left), down]))
+  again = tea_lawn_with([
+    :name("  Tea Lawn "),
+    :remove_path((:top_left, :top_middle)),
+    :add_sign(:bottom_left),
+    down,
+    across,
+    :write(:top_left, :passed, " Navy signs:  must skip “s”!"),
+    :write(:top_left, :original, "blue signs must never use the letter s "),
+  ])
+  expect add(edit texts, again) == first and texts.size == 1
+}
+
+test "any other difference does, and each park gets its own key and number" {
+  var moved = tea_lawn_with([:remove_path((:top_left, :top_middle))])
+  moved.signs[1].plot = :top_right
+  changes: List<Change> = [
+    :name("Tea Lawn"),
+    :name("tea lawn"),
+    :name("Tea  Lawn"),
+    :weather(:night),
+    :paint(:top_left, :green),
+    :ground(:top_left, :flowers),
+    :remove_path((:top_left, :top_middle)),
+    :write(:top_left, :original, "BLUE SIGNS MUST NOT USE THE LETTER S"),
+    :write(:top_left, :passed, "NAVY SIGNS MUST OMIT S"),
+  ]
+
+  plans = changes.map(change => tea_lawn_with([change])) + [moved]
+  var texts: Texts = Map()
+  keys = plans.map(plan => add(edit texts, plan))
+  entries = list_entries(texts)
+  expect entries.map(entry => entry.key) == keys
+  expect entries.map(entry => entry.number) == [1, 2, 3, 4, 5, 6, 7, 8, 9, 10]
+  expect entries.map(entry => entry.plan) == plans.map(plan => some(plan.tidied()))
+
+  _ = texts.swap_remove(keys[0])
+  expect list_entries(texts) == entries[1..]
+}
+
+test "two tabs that add at the same moment save both parks, or the same one once" {
+  var left: Texts = Map(), right: Texts = Map()
+  expect add(edit left, tea_lawn) == add(edit right, tea_lawn)
+
+  key = add(edit right, tea_lawn_with([:weather(:dusk)]))
+  left[key] = right[key].replace(`"number":2`, `"number":1`)
+  expect list_entries(left).map(entry => entry.number) == [1, 2]
+}
+
+test "a saved park that's been tampered with is listed, can't be played, and isn't overwritten" {
+  var texts: Texts = Map()
+  key = add(edit texts, tea_lawn)
+  (before, after) = each(("navy", "blue"), ("morning", "fog"), ("\{", ""), ("Tea Lawn", ""))
+  texts[key] = texts[key].replace(before, after)
+  expect list_entries(texts).map(entry => entry.puzzle is none) == [true]
+
+  other = add(edit texts, tea_lawn)
+  expect list_entries(texts).filter_map(entry => entry.puzzle?.key) == [other] and texts.size == 2
+}
+
+test "a misshapen plan isn't played, nor taken for the one that it would be repaired to" {
+  var texts: Texts = Map()
+  for plan in misshapen_plans() + [tea_lawn] { _ = add(edit texts, plan) }
+  expect list_entries(texts).filter_map(entry => entry.puzzle.map(_ => entry.number)) == [10]
+}
