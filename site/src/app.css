@@ -11,8 +11,10 @@ main {
 }
 
 .welcome { grid-area: welcome; display: flex; align-items: center; gap: 1rem; min-height: 2.7rem; margin: 0 }
-.welcome h2 { flex: none; margin: 0; color: var(--primary-text); font: 700 1.4rem var(--font-heading); outline: none }
+.welcome h2 { flex: none; max-width: 60%; overflow-wrap: anywhere; margin: 0; color: var(--primary-text); font: 700 1.4rem var(--font-heading); outline: none }
 .welcome p { margin: 0; padding-left: 1rem; border-left: 1px solid var(--border); color: var(--foreground); font-size: 0.92rem; line-height: 1.35 }
+
+main.listing { grid-template: "welcome" / minmax(0, 60rem) }
 
 .picture { grid-area: picture }
 .below { grid-area: below; display: grid; grid-template-columns: minmax(0, 1fr); align-content: start; gap: 1rem; padding-top: 0.3rem }
@@ -25,6 +27,7 @@ main {
   .masthead, main { padding-inline: 0.6rem }
   main { grid-template: "welcome" "picture" "side" "below" / minmax(0, 1fr) }
   .welcome { display: block }
+  .welcome h2 { max-width: none }
   .welcome p { padding: 0; border: 0 }
   .side { position: static; grid-template-columns: minmax(0, 1fr); max-height: none; overflow: visible }
 }

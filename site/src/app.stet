@@ -1,8 +1,10 @@
 import widgets/dialog
+import widgets/toasts
 import widgets/tooltips
 import ./certificate { Certificate }
 import ./desk/desk { Desk }
 import ./game
+import ./mine/my_parks { MyParks }
 import ./phrasebook/phrasebook { Phrasebook, PhrasebookLink }
 import ./progress { Progress }
 import ./scene/faces { faces_of }
@@ -42,9 +44,11 @@ view Page() {
   <header class="masthead"><h1>"The Park of Signs"</h1><ParkList/></header>
   match screen.current {
     :park => <ParkScreen/>
+    :mine => <MyParksScreen/>
     :workshop => <WorkshopScreen/>
   }
   <dialog.ConfirmDialog/>
+  <toasts.ToastList/>
   <tooltips.Tooltips/>
 }
 
@@ -54,11 +58,13 @@ view ParkScreen() {
   <main>
     <hgroup class="welcome">
       <h2 id="park-name" tabindex="-1">{game.puzzle.name}</h2>
-      <p>{game.puzzle.welcome}</p>
+      <p>
+        if game.entry is some(entry) { "No. {entry.number} in My parks. " } {game.puzzle.welcome}
+      </p>
     </hgroup>
     <div class="picture">
       <Scene
-        key={game.park}
+        key={game.puzzle.key}
         layout={game.puzzle.park.layout}
         faces={faces_of(game.visit)}
         is_open={@is_open}
@@ -69,7 +75,7 @@ view ParkScreen() {
       />
     </div>
     <div class="side">
-      <Desk key={game.park}>
+      <Desk key={game.puzzle.key}>
         if @is_open { <Opening/> }
       </Desk>
       <footer><StartOver/></footer>
@@ -80,6 +86,16 @@ view ParkScreen() {
       }
       <Phrasebook/>
     </div>
+  </main>
+}
+
+view MyParksScreen() {
+  <main class="listing">
+    <hgroup class="welcome">
+      <h2 id="my-parks-name" tabindex="-1">"My parks"</h2>
+      <p>"The parks that you’ve built, and those that you’ve been sent."</p>
+    </hgroup>
+    <div><MyParks/></div>
   </main>
 }
 

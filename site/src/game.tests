@@ -105,6 +105,9 @@ test "pressing and typing at random never breaks the page" {
   tab = open_tab("/")
   tab.click(each("Welcome Green", "Gossip Corner", "The Royal Park"))
   tab.run_random_steps(80)
+
+  // The steps may have ended in the workshop or in My parks.
+  if tab.address().contains("screen=") { tab.visit("/") }
   expect tab.count(css(".board")) >= 3 and tab.count(css("#verdict")) == 1
 }
 

@@ -1,7 +1,7 @@
 // Which screen is showing. It's in the query, so that it outlasts a reload on any static host.
 import router
 
-pub type Screen = park | workshop
+pub type Screen = park | mine | workshop
 
 pub live current: Screen = Screen.from_name(router.query("screen") else "") else :park
 

@@ -16,13 +16,17 @@ pub view ParkList() {
         aria-description={if is_open { "Open" } else { "Closed" }}
         aria-current={if screen.current == :park and park == game.park { "true" }}
         data-tip={if is_open { "{puzzle.name} (open)" } else { puzzle.name }}
-        on.click={game.enter_park(park)}
+        on.click={game.enter_park(puzzle.key)}
       >
         "{park + 1}"
       </button>
     }
   </nav>
   <div class="places">
+    <button class="small" aria-current={if screen.current == :mine { "page" }} on.click={screen.show(:mine)}>
+      <Icon name={icons.trees}/>
+      "My parks"
+    </button>
     <button class="small" aria-current={if screen.current == :workshop { "page" }} on.click={screen.show(:workshop)}>
       <Icon name={icons.hammer}/>
       "Workshop"
@@ -31,24 +35,26 @@ pub view ParkList() {
 }
 
 pub view Opening() {
+  live is_the_end = game.park is not none and game.next_park is none
+
   <section id="opening">
     <div role="status">
       <h2>
-        if game.next_park is none { "Every park is open!" } else { "The gates are open!" }
+        if @is_the_end { "Every park is open!" } else { "The gates are open!" }
       </h2>
       <p>
-        if game.next_park is none { "The inspector has run out of tape. " }
+        if @is_the_end { "The inspector has run out of tape. " }
         <a href="#certificate">"Read your certificate"</a>
       </p>
     </div>
     if game.next_park is some(next) {
-      <button on.click={go_to(next)}>"Next park" <Icon name={icons.arrow_right}/></button>
+      <button on.click={go_to(puzzles[next].key)}>"Next park" <Icon name={icons.arrow_right}/></button>
     }
   </section>
 }
 
-fn go_to(park: Int) {
-  game.enter_park(park)
+pub fn go_to(key: Text) {
+  game.enter_park(key)
   Window.focus("park-name")
 }
 
@@ -64,6 +70,8 @@ pub view StartOver() {
 }
 
 fn confirm_start_over() {
+  // The park may change while the question is open, if another tab removes it.
+  key = copy game.puzzle.key
   is_sure = await dialog.confirm(
     "Start {game.puzzle.name} over?",
     detail: "Its signs will go back to their original wordings.",
@@ -71,7 +79,7 @@ fn confirm_start_over() {
     is_destructive: true,
   )
   if not is_sure { return }
-  game.start_park_over()
+  game.start_over(key)
 
   // The button that asked is disabled now, so it can't have the focus back.
   Window.focus("sign-1")

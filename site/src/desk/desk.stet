@@ -76,7 +76,7 @@ view Actions() {
     }
   </div>
   if @wants_hint {
-    <Hint advice={game.puzzle.hints[game.sign]} passed={game.puzzle.park.passed[game.sign]}/>
+    <Hint advice={game.puzzle.hints.get(game.sign)} passed={game.puzzle.park.passed[game.sign]}/>
   }
 }
 

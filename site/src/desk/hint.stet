@@ -1,9 +1,9 @@
-// A nudge from the inspector, and then the passed wording, a word at a time.
-pub view Hint(advice: Str, passed: List<Text>) {
+// A nudge from the inspector, if the park has one, and then the passed wording, a word at a time.
+pub view Hint(advice: Text?, passed: List<Text>) {
   var shown = 0
 
   <aside id="hint" aria-label="Hint" tabindex="-1">
-    <p>{advice}</p>
+    if advice is some(nudge) { <p>{nudge}</p> }
     <p id="passed" aria-live="polite">
       if @shown > 0 { {partly_shown(passed, @shown)} }
     </p>

@@ -42,9 +42,11 @@ fn read_entry(key: Text, text: Str) -> Entry {
   Entry { key, number: saved.number, plan: saved.plan, puzzle: puzzle_for(key, saved.plan) }
 }
 
+const welcome = "Reword each sign until the red tape is gone, without changing the order that it gives."
+
 fn puzzle_for(key: Text, plan: Plan) -> Puzzle? {
   park = try approve(plan)
-  Puzzle { key, name: plan.name, welcome: "", weather: plan.weather, park, hints: [] }
+  Puzzle { key, name: plan.name, welcome, weather: plan.weather, park, hints: [] }
 }
 
 // Where a park is already, or else what to save for it and where.

@@ -3,10 +3,12 @@ import icons { Icon }
 import widgets/dialog
 import ../desk/brief { Number }
 import ../layout { Color, Ground }
+import ../mine/shelf
 import ../puzzle { Weather }
 import ../scene/faces { Face }
 import ../scene/geometry { Frame }
 import ../scene/scene { Scene }
+import ../tour { go_to }
 import ./approval { longest_name }
 import ./bench
 import ./obstacles { Obstacles }
@@ -119,6 +121,7 @@ pub view Approval() {
           if @is_approved { "Approved" } else { "Not approved yet" }
         </h2>
       </div>
+      <button class="primary" disabled={not @is_approved} on.click={go_to(shelf.add(bench.plan))}>"Add to My parks"</button>
     </header>
     <Obstacles review={bench.findings}/>
   </section>

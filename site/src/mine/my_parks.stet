@@ -1,0 +1,63 @@
+// The list of parks that the player has built or been sent.
+import icons { Icon }
+import ../game
+import ../screen
+import ../tour { go_to }
+import ../workshop/approval { review }
+import ../workshop/obstacles { Obstacles }
+import ./collection { Entry }
+import ./shelf
+
+pub view MyParks() {
+  if shelf.entries.is_empty() {
+    <div class="empty">
+      <p>"There are no parks here yet. Build one, or open a link from a friend."</p>
+      <button on.click={go_to_workshop()}>"Build a park"</button>
+    </div>
+  } else {
+    <ul id="my-parks">
+      for entry in shelf.entries { <Row entry={entry}/> }
+    </ul>
+  }
+}
+
+view Row(entry: Entry) {
+  live title = title_of(entry)
+
+  <li class="park">
+    <div>
+      <h3><bdi>{name_of(entry)}</bdi> " " <span class="serial">"No. {entry.number}"</span></h3>
+      if entry.plan is some(plan) {
+        <p>"{plan.signs.size.with_noun("sign", "signs")} · {plan.weather.name} · {status_of(entry)}"</p>
+        if entry.puzzle is none { <Obstacles review={review(plan)}/> }
+      } else {
+        <p>"What’s saved for it is damaged, or comes from another version of this page."</p>
+      }
+    </div>
+    <div class="buttons">
+      if entry.puzzle is not none {
+        <button class="small" aria-description={@title} on.click={go_to(entry.key)}>
+          <Icon name={icons.play}/>
+          "Play"
+        </button>
+      }
+    </div>
+  </li>
+}
+
+fn name_of(entry: Entry) -> Text {
+  name = entry.plan?.name else return "A park that can’t be read"
+  if name.is_blank() { "A park with no name" } else { name }
+}
+
+fn title_of(entry: Entry) -> Text { "{name_of(entry)} (No. {entry.number})" }
+
+fn status_of(entry: Entry) -> Text {
+  puzzle = entry.puzzle else return "no longer approved"
+  if game.is_open(puzzle) { "gates open" } else { "gates shut" }
+}
+
+fn go_to_workshop() {
+  screen.show(:workshop)
+  Window.focus("workshop-name")
+}

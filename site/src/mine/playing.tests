@@ -1,0 +1,106 @@
+import json
+import test_tabs { css, open_blank_tab, open_tab }
+import ../catalog { puzzles }
+import ../helpers { gates, on_board, reword }
+import ../progress { Progress }
+import ../workshop/samples { obstacles, open_workshop, tea_lawn, tea_lawn_with, write_sign }
+import ./steps { add_park, listed, press_for, solve_tea_lawn }
+
+with test_tabs
+
+test "Tea Lawn is built across a reload, added and played" {
+  tab = open_tab("/")
+  expect listed(tab) == []
+  tab.click("Build a park")
+  tab.type("Name", "Tea Lawn")
+  write_sign(tab, 1, "BLUE SIGNS MUST NEVER USE THE LETTER S", "NAVY SIGNS MUST")
+  tab.click("Path between signs 1 and 2")
+  tab.reload()
+  expect tab.value("Passed wording") == "NAVY SIGNS MUST" and tab.is_disabled("Add to My parks")
+  tab.type("Passed wording", "NAVY SIGNS MUST SKIP S")
+  write_sign(tab, 2, "RED SIGNS MUST NOT USE THE LETTER E", "NO E ON MY NEIGHBOR")
+  tab.type("Ground", "pond")
+  expect obstacles(tab) == []
+
+  tab.click("Add to My parks")
+  expect tab.texts(css("#park-name")) == ["Tea Lawn"] and tab.is_focused(css("#park-name"))
+  expect tab.texts(css("#writing-1 .taped")) == ["BLUE", "NEVER", "USE", "THE", "LETTER"]
+  expect tab.texts(css("#writing-2 .taped")) == ["SIGNS", "MUST", "USE"] and gates(tab) == "CLOSED"
+  solve_tea_lawn(tab)
+  tab.reload()
+  expect gates(tab) == "OPEN" and tab.has_text(css("#certificate"), "Tea Lawn has been read")
+  expect listed(tab) == ["Tea Lawn No. 1: 2 signs · morning · gates open"]
+}
+
+test "an added park is a copy, and adding it again goes to it with its progress" {
+  tab = open_workshop(tea_lawn)
+  tab.click("Add to My parks")
+  reword(tab, 1, "COBALT SIGNS MUST OMIT S")
+  tab.click("Workshop")
+  tab.type("Paint", "green")
+  tab.click("Add a sign, top right")
+  expect tab.is_disabled("Add to My parks")
+  press_for(tab, 1, "Play")
+  expect tab.texts(css(".paint-name")).map(it => it.lower_ascii()) == ["red", "blue"]
+
+  tab.click("Welcome Green")
+  add_park(tab, tea_lawn_with([
+    :name(" Tea Lawn "),
+    :write(:top_left, :passed, "Navy signs must skip S!"),
+  ]))
+  expect on_board(tab, 1) == "COBALT SIGNS MUST OMIT S" and listed(tab).size == 1
+}
+
+test "its hint is just the peek" {
+  tab = open_workshop(tea_lawn)
+  tab.click("Add to My parks")
+  tab.click("Hint")
+  expect tab.texts(css("#hint")) == ["Peek at a wording that I’ve passed"]
+  tab.click("Peek at a wording that I’ve passed")
+  expect tab.texts(css("#passed")) == ["NAVY ····· ···· ···· ·"]
+}
+
+test "the next park, and every park being open, concern only the eleven" {
+  are_all_open = each(false, true)
+  solved = if are_all_open { puzzles[..] } else { puzzles[..1] }
+  wordings = Map.of(solved, it => (it.name, it.park.passed.map(words => words.join(" "))))
+  tab = open_blank_tab()
+  tab.store(:local, "park-of-signs", json.encode(Progress { wordings }))
+  tab.visit("/")
+  add_park(tab, tea_lawn)
+  tab.click("Welcome Green")
+  expect tab.is_visible("Every park is open!") == are_all_open
+  expect tab.is_visible("Next park") != are_all_open
+
+  press_for(tab, 1, "Play")
+  solve_tea_lawn(tab)
+  expect tab.texts(css("#opening h2")) == ["The gates are open!"]
+    and not tab.is_visible("Next park")
+  expect tab.count(css("nav .open")) == solved.size and tab.count(css("nav [aria-current]")) == 0
+}
+
+test "a park that's added in one tab and a wording from another are both kept" {
+  (left, right) = (open_tab("/"), open_tab("/"))
+  add_park(left, tea_lawn)
+  reword(right, 1, "No E on red signs")
+  expect listed(right).size == 1
+  for tab in [left, right] {
+    tab.reload()
+    expect listed(tab) == ["Tea Lawn No. 1: 2 signs · morning · gates shut"]
+    tab.click("Welcome Green")
+    expect on_board(tab, 1) == "NO E ON RED SIGNS"
+  }
+}
+
+test "a park that can't be saved says so, and can still be played" {
+  tab = open_workshop(tea_lawn)
+  tab.set_storage_full(true)
+  tab.click("Add to My parks")
+  expect tab.has_text(css(".toasts"), "This park couldn’t be saved")
+  solve_tea_lawn(tab)
+  expect gates(tab) == "OPEN"
+
+  tab.set_storage_full(false)
+  add_park(tab, tea_lawn_with([:weather(:dusk)]))
+  expect listed(tab).size == 2
+}

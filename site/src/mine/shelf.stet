@@ -1,0 +1,55 @@
+// The state of My parks, which follows the browser's storage.
+import storage
+import widgets/toasts
+import ../workshop/plan { Plan }
+import ./collection { Texts, key_prefix, list_entries, place_for }
+
+var texts = stored_texts()
+
+// Parks that storage wouldn't take. They last as long as this tab does.
+var unsaved: Texts = Map()
+
+live other_tabs = storage.watch(key_prefix, on.outside_change: read_again())
+
+pub live entries = list_entries(@texts)
+
+fn stored_texts() -> Texts {
+  var found: Texts = Map()
+  for key in Storage.keys(:local) {
+    if key.starts_with(key_prefix) and Storage.get(:local, key) is some(text) { found[key] = text }
+  }
+
+  found
+}
+
+fn read_again() {
+  var found = stored_texts()
+  @unsaved.retain((key, _) => not found.has(key))
+  for key, text in @unsaved { found[key] = text }
+  @texts = found
+}
+
+// Returns the park's key, whether or not it was here already.
+pub fn add(plan: Plan) -> Text {
+  read_again()
+  match place_for(@texts, plan) {
+    :known(key) => key
+    :fresh(key, text) => {
+      save(key, text)
+      key
+    }
+  }
+}
+
+fn save(key: Text, text: Text) {
+  @texts[key] = text
+  if Storage.set(:local, key, text) { return }
+  @unsaved[key] = text
+  toasts.show("This park couldn’t be saved, so it will be gone when this page is closed.", kind: :error, duration: 0s)
+}
+
+pub fn remove(key: Text) {
+  _ = Storage.set(:local, key, none)
+  _ = @unsaved.swap_remove(key)
+  read_again()
+}

@@ -1,0 +1,34 @@
+import json
+import test_tabs { BrowserTab, css, in_row }
+import ../helpers { reword }
+import ../workshop/plan { Plan }
+import ../workshop/samples { workshop_key }
+
+pub fn add_park(tab: BrowserTab, plan: Plan) {
+  tab.store(:local, workshop_key, json.encode(plan))
+  tab.click("Workshop")
+  tab.click("Add to My parks")
+}
+
+// Presses a button in one park's row of the list.
+pub fn press_for(tab: BrowserTab, number: Int, button: Str) {
+  tab.click("My parks")
+  tab.click(in_row("No. {number}", button))
+}
+
+// Goes to the list, and reads each park's heading and details.
+pub fn listed(tab: BrowserTab) -> List<Text> {
+  tab.click("My parks")
+  (headings, details) = (tab.texts(css(".park h3")), tab.texts(css(".park p")))
+  List.filled_by(headings.size, at => "{headings[at]}: {details[at]}")
+}
+
+pub fn solve_tea_lawn(tab: BrowserTab) {
+  reword(tab, 1, "COBALT SIGNS MUST OMIT S")
+  reword(tab, 2, "NO E ON A RUBY BOARD")
+}
+
+// Every key and text in the browser's storage.
+pub fn all_saved(tab: BrowserTab) -> List<(Text, Text?)> {
+  tab.stored_keys(:local).map(key => (key, tab.stored(:local, key)))
+}
