@@ -15,6 +15,9 @@
 
 html, body { background: var(--paper) }
 
+/* A question may hold a park's name, which needn't have a space in it. */
+dialog { overflow-wrap: anywhere }
+
 .paint-red { --paint: #a8412f; --on-paint: #fff }
 .paint-blue { --paint: #2b5fa8; --on-paint: #fff }
 .paint-green { --paint: #23714a; --on-paint: #fff }

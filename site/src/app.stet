@@ -5,6 +5,7 @@ import ./certificate { Certificate }
 import ./desk/desk { Desk }
 import ./game
 import ./mine/my_parks { MyParks }
+import ./mine/shelf
 import ./phrasebook/phrasebook { Phrasebook, PhrasebookLink }
 import ./progress { Progress }
 import ./scene/faces { faces_of }
@@ -18,8 +19,9 @@ import ./workshop/workshop { Approval, ClearPlan, Grounds, Preview, SignBench }
 // A park's wordings are only thrown away once the player has said yes.
 claim before Progress.forget(_, _) { dialog.confirm returned true }
 
-// So is the plan in the workshop.
+// So are the plan in the workshop, and each of My parks.
 claim before bench.replace_plan(_) { dialog.confirm returned true }
+claim before shelf.remove(_) { dialog.confirm returned true }
 
 // A window that's narrower than this has the park turned on its side.
 const phone_width = 620

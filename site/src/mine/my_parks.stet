@@ -1,10 +1,13 @@
 // The list of parks that the player has built or been sent.
 import icons { Icon }
+import widgets/dialog
 import ../game
 import ../screen
 import ../tour { go_to }
 import ../workshop/approval { review }
+import ../workshop/bench
 import ../workshop/obstacles { Obstacles }
+import ../workshop/plan { Plan }
 import ./collection { Entry }
 import ./shelf
 
@@ -28,7 +31,9 @@ view Row(entry: Entry) {
     <div>
       <h3><bdi>{name_of(entry)}</bdi> " " <span class="serial">"No. {entry.number}"</span></h3>
       if entry.plan is some(plan) {
-        <p>"{plan.signs.size.with_noun("sign", "signs")} · {plan.weather.name} · {status_of(entry)}"</p>
+        <p>
+          "{plan.signs.size.with_noun("sign", "signs")} · {plan.weather.name} · {status_of(entry)}"
+        </p>
         if entry.puzzle is none { <Obstacles review={review(plan)}/> }
       } else {
         <p>"What’s saved for it is damaged, or comes from another version of this page."</p>
@@ -41,6 +46,24 @@ view Row(entry: Entry) {
           "Play"
         </button>
       }
+      if entry.plan is some(plan) {
+        <button
+          class="ghost small"
+          aria-description={@title}
+          on.click={confirm_copying(plan, @title)}
+        >
+          <Icon name={icons.hammer}/>
+          "Copy to the workshop"
+        </button>
+      }
+      <button
+        class="ghost small"
+        aria-description={@title}
+        on.click={confirm_removal(entry.key, @title)}
+      >
+        <Icon name={icons.trash_2}/>
+        "Remove"
+      </button>
     </div>
   </li>
 }
@@ -55,6 +78,35 @@ fn title_of(entry: Entry) -> Text { "{name_of(entry)} (No. {entry.number})" }
 fn status_of(entry: Entry) -> Text {
   puzzle = entry.puzzle else return "no longer approved"
   if game.is_open(puzzle) { "gates open" } else { "gates shut" }
+}
+
+action confirm_copying(plan: Plan, title: Text) {
+  skip if running
+
+  is_sure = await dialog.confirm(
+    "Replace the workshop’s plan?",
+    detail: "A copy of {title} will take its place.",
+    accept: "Replace",
+    is_destructive: true,
+  )
+  if not is_sure { return }
+  bench.replace_plan(plan)
+  go_to_workshop()
+}
+
+action confirm_removal(key: Text, title: Text) {
+  skip if running
+
+  is_sure = await dialog.confirm(
+    "Remove {title}?",
+    detail: "Your progress in it will go too.",
+    accept: "Remove park",
+    is_destructive: true,
+  )
+  if not is_sure { return }
+  shelf.remove(key)
+  game.start_over(key)
+  Window.focus("my-parks-name")
 }
 
 fn go_to_workshop() {

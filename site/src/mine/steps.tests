@@ -32,3 +32,8 @@ pub fn solve_tea_lawn(tab: BrowserTab) {
 pub fn all_saved(tab: BrowserTab) -> List<(Text, Text?)> {
   tab.stored_keys(:local).map(key => (key, tab.stored(:local, key)))
 }
+
+pub fn remove_park(tab: BrowserTab, number: Int) {
+  press_for(tab, number, "Remove")
+  tab.click("Remove park")
+}

@@ -1,0 +1,140 @@
+import test_tabs { BrowserTab, css, open_blank_tab, open_tab }
+import ../catalog { puzzles }
+import ../helpers { gates, on_board, reword, solve_first_park }
+import ../workshop/samples { obstacles, tea_lawn, tea_lawn_with }
+import ./collection { key_prefix }
+import ./steps { add_park, all_saved, listed, press_for, remove_park, solve_tea_lawn }
+
+with test_tabs
+
+test "parks that share a name are told apart, and nothing done to one changes another" {
+  set_time_limit(120s)
+  tab = open_tab("/")
+  tab.click("Duck Pond")
+  for sign, words in puzzles[1].park.passed { reword(tab, sign + 1, words.join(" ")) }
+  add_park(tab, tea_lawn_with([:name("Duck Pond")]))
+  add_park(tab, tea_lawn_with([:name("Duck Pond"), :weather(:night)]))
+  first = "Duck Pond No. 1: 2 signs · morning · gates"
+  second = "Duck Pond No. 2: 2 signs · night · gates shut"
+  expect listed(tab) == ["{first} shut", second]
+
+  press_for(tab, 2, "Play")
+  reword(tab, 1, "NAVY SIGNS MUST OMIT S")
+  press_for(tab, 1, "Play")
+  solve_tea_lawn(tab)
+  expect listed(tab) == ["{first} open", second]
+
+  press_for(tab, 1, "Play")
+  tab.click("Start this park over")
+  tab.click("Start over")
+  expect listed(tab) == ["{first} shut", second] and tab.texts(css("nav .open")) == ["2"]
+
+  remove_park(tab, 1)
+  tab.reload()
+  expect listed(tab) == [second] and tab.texts(css("nav .open")) == ["2"]
+  press_for(tab, 2, "Play")
+  expect on_board(tab, 1) == "NAVY SIGNS MUST OMIT S"
+    and tab.has_text(css(".welcome"), "No. 2 in My parks.")
+}
+
+test "removing a park needs a yes, and takes its wordings and drafts with it" {
+  tab = open_tab("/")
+  add_park(tab, tea_lawn)
+  solve_tea_lawn(tab)
+  tab.type("Wording", "half a thought")
+  press_for(tab, 1, "Remove")
+  before = all_saved(tab)
+  tab.press("escape")
+  expect all_saved(tab) == before and listed(tab).size == 1
+
+  remove_park(tab, 1)
+  expect tab.is_focused(css("#my-parks-name")) and listed(tab) == []
+  expect not (tab.stored(:local, "park-of-signs") else "").contains("cobalt")
+  add_park(tab, tea_lawn)
+  tab.click("Sign 2")
+  expect gates(tab) == "CLOSED" and tab.value("Wording") == "red signs must not use the letter e "
+}
+
+test "copying a park to the workshop needs a yes, and gives the whole plan" {
+  tab = open_tab("/")
+  add_park(tab, tea_lawn)
+  solve_tea_lawn(tab)
+  tab.click("Workshop")
+  tab.type("Name", "Half Done")
+  press_for(tab, 1, "Copy to the workshop")
+  tab.press("escape")
+  tab.click("Workshop")
+  expect tab.value("Name") == "Half Done"
+
+  press_for(tab, 1, "Copy to the workshop")
+  tab.click("Replace")
+  expect tab.value("Name") == "Tea Lawn" and tab.is_focused(css("#workshop-name"))
+  tab.click("Add to My parks")
+  expect gates(tab) == "OPEN" and listed(tab).size == 1
+}
+
+fn tamper(tab: BrowserTab, before: Str, after: Str) {
+  key = tab.stored_keys(:local).first_where(it => it.starts_with(key_prefix))
+    else panic("no park is saved")
+  tab.store(:local, key, (tab.stored(:local, key) else "").replace(before, after))
+}
+
+test "a saved park that's no longer approved says why, and can only be copied or removed" {
+  tab = open_tab("/")
+  add_park(tab, tea_lawn)
+  tamper(tab, "navy signs must skip s", "BLUE SIGNS MUST SKIP S")
+  if each(false, true) { tab.reload() }
+  expect tab.texts(css("#park-name")) == ["Welcome Green"]
+
+  reasons: List<Text> = ["BLUE in sign 1’s passed wording offends sign 2: it has the letter E."]
+  expect listed(tab) == ["Tea Lawn No. 1: 2 signs · morning · no longer approved"]
+  expect tab.texts(css(".obstacles li")) == reasons
+  expect tab.texts(css(".park button")) == ["Copy to the workshop", "Remove"]
+  tab.click("Copy to the workshop")
+  tab.click("Replace")
+  expect obstacles(tab) == reasons
+  remove_park(tab, 1)
+  expect listed(tab) == []
+}
+
+test "a saved park with two signs on one plot can be copied, as far as it fits" {
+  tab = open_tab("/")
+  add_park(tab, tea_lawn)
+  tamper(tab, "top_middle", "top_left")
+  press_for(tab, 1, "Copy to the workshop")
+  expect tab.texts(css(".obstacles li"))
+    == ["Its signs and paths don’t fit the workshop’s six plots."]
+  tab.click("Replace")
+  expect on_board(tab, 1) == "BLUE SIGNS MUST NEVER USE THE LETTER S" and on_board(tab, 2) == ""
+}
+
+test "a saved park that can't be read stays listed, and takes no other with it" {
+  tab = open_blank_tab()
+  tab.store(:local, "{key_prefix}0", `{"number": 1, "plan": 7`)
+  tab.visit("/")
+  add_park(tab, tea_lawn)
+  expect listed(tab).map(it => it.cut(':').0)
+    == ["Tea Lawn No. 1", "A park that can’t be read No. 2"]
+  remove_park(tab, 2)
+  expect listed(tab).size == 1 and tab.stored(:local, "{key_prefix}0") is none
+}
+
+test "starting over a park that another tab has just removed leaves the others alone" {
+  (left, right) = (open_tab("/"), open_tab("/"))
+  solve_first_park(left)
+  add_park(left, tea_lawn)
+  solve_tea_lawn(left)
+  left.click("Start this park over")
+  remove_park(right, 1)
+  left.click("Start over")
+  expect left.texts(css("#park-name")) == ["Welcome Green"] and gates(left) == "OPEN"
+}
+
+test "a tab that missed another's save doesn't lose that park when it adds its own" {
+  tab = open_tab("/")
+  other = open_tab("/", browser: "other")
+  add_park(other, tea_lawn)
+  for (key, text) in all_saved(other) { tab.store(:local, key, text, is_heard: false) }
+  add_park(tab, tea_lawn_with([:name("Cake Lawn")]))
+  expect listed(tab).map(it => it.cut(':').0) == ["Tea Lawn No. 1", "Cake Lawn No. 2"]
+}
