@@ -1,0 +1,39 @@
+// The part of a link after its #, which holds a whole plan. Browsers don't send that to the host.
+import codec
+import crc
+import json
+import ../vocabulary { longest_wording }
+import ../workshop/approval { approve }
+import ../workshop/plan { Plan }
+
+pub type Refusal = damaged | unapproved
+
+// Base64 keeps the passed wordings from being read at a glance. Without the checksum, a slip in
+// copying could turn the plan into another that's just as good.
+pub fn write_link(plan: Plan) -> Text {
+  body = codec.base64_url(json.encode(plan))
+  "park={crc.crc32(0, body)}.{body}"
+}
+
+// None of the page's own anchors has either mark, and a link that has lost one still has the other.
+pub fn is_link(fragment: Str) -> Bool { fragment.has('=') or fragment.has('.') }
+
+// Anyone can forge a link, checksum and all, so its plan is judged as if it had just been built.
+pub fn read_link(fragment: Str) -> Plan {
+  plan = unpack(fragment) else fail Refusal.damaged
+  if not fits_the_fields(plan) or approve(plan) is none { fail Refusal.unapproved }
+  plan
+}
+
+fn unpack(fragment: Str) -> Plan? {
+  (checksum, some(body)) = (try fragment.strip_prefix("park=")).cut('.') else return none
+  if checksum != "{crc.crc32(0, body)}" { return none }
+  text = try codec.from_base64_exact(body, codec.base64_url_safe)
+  json.decode_strict<Plan>(text) catch _ { return none }
+}
+
+fn fits_the_fields(plan: Plan) -> Bool {
+  plan.signs.all(
+    sign => max(sign.original.char_count(), sign.passed.char_count()) <= longest_wording
+  )
+}
