@@ -21,7 +21,7 @@ main.listing { grid-template: "welcome" / minmax(0, 60rem) }
 
 /* The desk stays in view while the page is scrolled to the phrasebook. */
 .side { grid-area: side; align-self: start; position: sticky; top: 0.75rem; display: grid; gap: 0.75rem; max-height: calc(100dvh - 1.5rem); overflow-y: auto }
-.side footer { display: flex; justify-content: flex-end }
+.side footer { display: flex; flex-wrap: wrap; justify-content: flex-end }
 
 @media (max-width: 960px) {
   .masthead, main { padding-inline: 0.6rem }

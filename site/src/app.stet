@@ -5,6 +5,7 @@ import ./certificate { Certificate }
 import ./desk/desk { Desk }
 import ./game
 import ./mine/my_parks { MyParks }
+import ./mine/sharing { BrowserCopier, Copier, CopyLink }
 import ./mine/shelf
 import ./phrasebook/phrasebook { Phrasebook, PhrasebookLink }
 import ./progress { Progress }
@@ -15,6 +16,8 @@ import ./screen
 import ./tour { Opening, ParkList, StartOver }
 import ./workshop/bench
 import ./workshop/workshop { Approval, ClearPlan, Grounds, Preview, SignBench }
+
+with Copier = BrowserCopier {}
 
 // A park's wordings are only thrown away once the player has said yes.
 claim before Progress.forget(_, _) { dialog.confirm returned true }
@@ -80,7 +83,10 @@ view ParkScreen() {
       <Desk key={game.puzzle.key}>
         if @is_open { <Opening/> }
       </Desk>
-      <footer><StartOver/></footer>
+      <footer>
+        if game.entry?.plan is some(plan) { <CopyLink key={game.puzzle.key} plan={plan} title={game.puzzle.name}/> }
+        <StartOver/>
+      </footer>
     </div>
     <div class="below">
       if @is_open {

@@ -6,11 +6,10 @@ pub type Screen = park | mine | workshop
 pub live current: Screen = Screen.from_name(router.query("screen") else "") else :park
 
 pub fn show(screen: Screen) {
-  if screen == @current { return }
-  router.push(if screen == :park { home() } else { "?screen={screen.name}" })
+  if screen != @current { router.push(address_of(screen)) }
 }
 
-// The page's path, with no query or fragment.
-pub fn home() -> Href {
-  Href.on_this_site(router.url.cut('#').0.cut('?').0) else "/"
+pub fn address_of(screen: Screen) -> Href {
+  path = router.url.cut('#').0.cut('?').0
+  Href.on_this_site(if screen == :park { path } else { "{path}?screen={screen.name}" }) else "/"
 }

@@ -9,6 +9,7 @@ import ../workshop/bench
 import ../workshop/obstacles { Obstacles }
 import ../workshop/plan { Plan }
 import ./collection { Entry }
+import ./sharing { CopyLink }
 import ./shelf
 
 pub view MyParks() {
@@ -40,11 +41,12 @@ view Row(entry: Entry) {
       }
     </div>
     <div class="buttons">
-      if entry.puzzle is not none {
+      if entry.puzzle is not none and entry.plan is some(plan) {
         <button class="small" aria-description={@title} on.click={go_to(entry.key)}>
           <Icon name={icons.play}/>
           "Play"
         </button>
+        <CopyLink plan={plan} title={@title}/>
       }
       if entry.plan is some(plan) {
         <button
