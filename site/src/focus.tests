@@ -1,17 +1,8 @@
 // A player who has only a keyboard must never lose their place.
 import test_tabs { BrowserTab, css, open_blank_tab, open_tab }
-import ./helpers { on_board }
+import ./helpers { on_board, tab_to }
 
 with test_tabs
-
-fn tab_to(tab: BrowserTab, target: Str) {
-  for _ in 0..60 {
-    if tab.is_focused(target) { return }
-    tab.press("tab")
-  }
-
-  panic("Tab doesn't reach {target}")
-}
 
 test "after starting over, the park's first sign has the focus" {
   set_time_limit(120s)

@@ -20,3 +20,12 @@ pub fn solve_first_park(tab: BrowserTab) {
 }
 
 pub fn gates(tab: BrowserTab) -> Text { tab.texts(css("#gates text")).join("") }
+
+pub fn tab_to(tab: BrowserTab, target: Str) {
+  for _ in 0..100 {
+    if tab.is_focused(target) { return }
+    tab.press("tab")
+  }
+
+  panic("Tab doesn't reach {target}")
+}
