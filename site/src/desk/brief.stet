@@ -19,6 +19,7 @@ pub view Brief(park: Park, sign: Int) {
     </dd>
     <dt>"Must obey"</dt>
     <dd>
+      if not park.orders.any(duty => duty.audience.signs.has(sign)) { "no order at all" }
       <ul id="duties">
         for giver, duty in park.orders key giver {
           if not duty.audience.signs.has(sign) { continue }

@@ -104,3 +104,16 @@ test "a park that can't be saved says so, and can still be played" {
   add_park(tab, tea_lawn_with([:weather(:dusk)]))
   expect listed(tab).size == 2
 }
+
+test "the desk says so when no order is meant for a sign" {
+  text = "NO Q ON RED SIGNS"
+  tab = open_workshop(tea_lawn_with([
+    :add_sign(:top_right),
+    :write(:top_right, :original, text),
+    :write(:top_right, :passed, text),
+  ]))
+  tab.click("Add to My parks")
+  expect not tab.has_text(css(".brief"), "no order at all")
+  tab.click("Sign 3")
+  expect tab.has_text(css(".brief"), "no order at all")
+}
