@@ -84,7 +84,9 @@ view ParkScreen() {
         if @is_open { <Opening/> }
       </Desk>
       <footer>
-        if game.entry?.plan is some(plan) { <CopyLink key={game.puzzle.key} plan={plan} title={game.puzzle.name}/> }
+        if game.entry?.plan is some(plan) {
+          <CopyLink key={game.puzzle.key} plan={plan} title={game.puzzle.name}/>
+        }
         <StartOver/>
       </footer>
     </div>

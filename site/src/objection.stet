@@ -2,7 +2,7 @@
 import ./audience { Naming, count_fitting, split_naming }
 import ./layout { Layout }
 import ./parser { Token, parse, says }
-import ./vocabulary { Sense }
+import ./vocabulary { Sense, is_known }
 
 // `phrase` has the words that are to blame.
 pub type Objection =
@@ -32,6 +32,7 @@ pub fn find_objection(sentence: [Token], layout: Layout, speaker: Int) -> Object
 // The patterns have no room for ANY in "any fifth letter", so the parser stumbles on it, or just
 // after it. That phrase gets the same objection as it would with A.
 pub fn find_stray_quantifier(words: [Text], stumbled_at: Int) -> Objection? {
+  if not words.all(word => is_known(word)) { return none }
   for at, word in words {
     if at != stumbled_at and at + 1 != stumbled_at { continue }
     if not Sense.everyone.has(word) and not Sense.apiece.has(word) { continue }

@@ -32,8 +32,7 @@ pub fn read_sign(layout: Layout, sign: Int, words: [Text]) -> Reading {
   if parsed.sentences.first() is some(sentence) { return interpret(sentence, layout, sign) }
   if parsed.fitted == words.size { return :unfinished }
   if not is_known(words[parsed.fitted]) { return :unknown_word(parsed.fitted) }
-  if words.all(word => is_known(word))
-      and find_stray_quantifier(words, parsed.fitted) is some(objection) {
+  if find_stray_quantifier(words, parsed.fitted) is some(objection) {
     return :misleading(objection)
   }
 

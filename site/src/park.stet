@@ -24,6 +24,7 @@ pub type Park {
 pub type Flaw = miscounted | unreadable(sign: Int) | unfaithful(sign: Int) | unlawful(sign: Int)
 
 pub fn Park.approve(layout: Layout, originals: List<Wording>, passed: List<Wording>) -> Park {
+  claim succeeds == can_be_passed(layout, originals, passed)
   claim if succeeds {
     result.layout == layout and result.originals == originals and result.passed == passed
   }
@@ -42,6 +43,27 @@ pub fn Park.approve(layout: Layout, originals: List<Wording>, passed: List<Wordi
   }
 
   Park { layout, orders, originals, passed }
+}
+
+// Every original is understood, and every passed wording gives that order and has no tape on it.
+pub spec fn can_be_passed(layout: Layout, originals: [Wording], passed: [Wording]) -> Bool {
+  originals.size == layout.posts.size
+    and passed.size == originals.size
+    and every giver, words in originals {
+      match read_sign(layout, giver, words) {
+        :understood(order) =>
+          read_sign(layout, giver, passed[giver]) == :understood(order) and all_obey(order, passed)
+        else => false
+      }
+    }
+}
+
+pub spec fn all_obey(order: Order, wordings: [Wording]) -> Bool {
+  every sign, words in wordings {
+    if order.audience.includes(sign, words) {
+      every word in words { not order.ban.forbids(word) }
+    }
+  }
 }
 
 pub fn Park.size(self) -> Size { @orders.size }

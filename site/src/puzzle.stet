@@ -6,7 +6,14 @@ import ./vocabulary { split_words }
 pub type Weather = morning | noon | autumn | dusk | night
 
 // Progress is saved under `key`, since parks that players build may share a name.
-pub data Puzzle { key: Text, name: Text, welcome: Text, weather: Weather, park: Park, hints: List<Text> }
+pub data Puzzle {
+  key: Text,
+  name: Text,
+  welcome: Text,
+  weather: Weather,
+  park: Park,
+  hints: List<Text>,
+}
 
 pub data SignPlan { post: Post, original: Text, passed: Text, hint: Text }
 

@@ -23,11 +23,19 @@ pub view ParkList() {
     }
   </nav>
   <div class="places">
-    <button class="small" aria-current={if screen.current == :mine { "page" }} on.click={screen.show(:mine)}>
+    <button
+      class="small"
+      aria-current={if screen.current == :mine { "page" }}
+      on.click={screen.show(:mine)}
+    >
       <Icon name={icons.trees}/>
       "My parks"
     </button>
-    <button class="small" aria-current={if screen.current == :workshop { "page" }} on.click={screen.show(:workshop)}>
+    <button
+      class="small"
+      aria-current={if screen.current == :workshop { "page" }}
+      on.click={screen.show(:workshop)}
+    >
       <Icon name={icons.hammer}/>
       "Workshop"
     </button>
@@ -48,7 +56,9 @@ pub view Opening() {
       </p>
     </div>
     if game.next_park is some(next) {
-      <button on.click={go_to(puzzles[next].key)}>"Next park" <Icon name={icons.arrow_right}/></button>
+      <button on.click={go_to(puzzles[next].key)}>
+        "Next park" <Icon name={icons.arrow_right}/>
+      </button>
     }
   </section>
 }

@@ -23,6 +23,13 @@ pub data Entry { key key: Text, number: Int, plan: Plan?, puzzle: Puzzle? }
 // The parks in the order that they were added. Each keeps the number that it was given, unless two
 // tabs gave out the same one, so that's what tells two of a name apart.
 pub fn list_entries(texts: Texts) -> List<Entry> {
+  claim every key, _ in texts {
+    any entry in result { entry.key == key }
+  }
+
+  claim every entry in result { is_judged(entry) }
+  claim every at in 1..result.size { result[at - 1].number < result[at].number }
+
   var entries: List<Entry> = []
   for key, text in texts { entries.push(read_entry(key, text)) }
   entries.sort_by(entry => (entry.plan is none, entry.number, entry.key[..]))
@@ -36,13 +43,25 @@ pub fn list_entries(texts: Texts) -> List<Entry> {
   entries
 }
 
+// It can be played just when its plan is approved, and then it's that park, with its own progress.
+spec fn is_judged(entry: Entry) -> Bool {
+  match (entry.plan, entry.puzzle) {
+    (some(plan), some(puzzle)) => approve(plan) == puzzle.park and puzzle.key == entry.key
+    (some(plan), none) => approve(plan) is none
+    (none, puzzle) => puzzle is none
+  }
+}
+
 fn read_entry(key: Text, text: Str) -> Entry {
+  claim result.key == key and is_judged(result)
+
   saved = json.try_decode<Saved>(text)
     else return Entry { key, number: 0, plan: none, puzzle: none }
   Entry { key, number: saved.number, plan: saved.plan, puzzle: puzzle_for(key, saved.plan) }
 }
 
-const welcome = "Reword each sign until the red tape is gone, without changing the order that it gives."
+const welcome =
+  "Reword each sign until the red tape is gone, without changing the order that it gives."
 
 fn puzzle_for(key: Text, plan: Plan) -> Puzzle? {
   park = try approve(plan)
@@ -53,6 +72,14 @@ fn puzzle_for(key: Text, plan: Plan) -> Puzzle? {
 pub type Place = known(key: Text) | fresh(key: Text, text: Text)
 
 pub fn place_for(texts: Texts, plan: Plan) -> Place {
+  // Adding a park never overwrites another, or lists the same one twice.
+  claim match result {
+    :known(key) => texts.get(key) is some(text) and holds(text, plan)
+    :fresh(key, text) => not texts.has(key)
+      and (any saved: Saved { json.spells(text, saved) and saved.plan == plan.tidied() })
+      and every _, other in texts { not holds(other, plan) }
+  }
+
   wanted = plan.tidied()
   var last: u32 = 0
   for key, text in texts {
@@ -65,4 +92,8 @@ pub fn place_for(texts: Texts, plan: Plan) -> Place {
   var key = "{key_prefix}{crc.crc32(0, json.encode(wanted)).hex(8)}"
   while texts.has(key) { key.add("+") }
   :fresh(key, json.encode(Saved { number: last.checked_add(1) else last, plan: wanted }))
+}
+
+spec fn holds(text: Text, plan: Plan) -> Bool {
+  json.try_decode<Saved>(text) is some(saved) and saved.plan.tidied() == plan.tidied()
 }

@@ -20,6 +20,11 @@ pub fn is_link(fragment: Str) -> Bool { fragment.has('=') or fragment.has('.') }
 
 // Anyone can forge a link, checksum and all, so its plan is judged as if it had just been built.
 pub fn read_link(fragment: Str) -> Plan {
+  claim if succeeds { approve(result) is not none and unpack(fragment) == result }
+  claim if unpack(fragment) is some(sent) and fits_the_fields(sent) and approve(sent) is not none {
+    succeeds
+  }
+
   plan = unpack(fragment) else fail Refusal.damaged
   if not fits_the_fields(plan) or approve(plan) is none { fail Refusal.unapproved }
   plan
@@ -31,6 +36,9 @@ fn unpack(fragment: Str) -> Plan? {
   text = try codec.from_base64_exact(body, codec.base64_url_safe)
   json.decode_strict<Plan>(text) catch _ { return none }
 }
+
+// A link gives its receiver exactly the plan that was put in it.
+pub proof fn links_read_back(plan: Plan) { claim unpack(write_link(plan)) == plan }
 
 fn fits_the_fields(plan: Plan) -> Bool {
   plan.signs.all(

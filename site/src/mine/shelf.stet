@@ -45,7 +45,11 @@ fn save(key: Text, text: Text) {
   @texts[key] = text
   if Storage.set(:local, key, text) { return }
   @unsaved[key] = text
-  toasts.show("This park couldn’t be saved, so it will be gone when this page is closed.", kind: :error, duration: 0s)
+  toasts.show(
+    "This park couldn’t be saved, so it will be gone when this page is closed.",
+    kind: :error,
+    duration: 0s,
+  )
 }
 
 pub fn remove(key: Text) {

@@ -14,14 +14,7 @@ pub fn silhouette(corner: Point) -> Text {
     + "a12 12 0 0 1 12 12v{down}a12 12 0 0 1-12 12h{-across}a12 12 0 0 1-12-12Z"
 }
 
-pub view Board(
-  sign: Int,
-  post: Post,
-  corner: Point,
-  face: Face,
-  is_selected: Bool,
-  on.select,
-) {
+pub view Board(sign: Int, post: Post, corner: Point, face: Face, is_selected: Bool, on.select) {
   <g
     class="board paint-{post.color.name}"
     class.selected={is_selected}
@@ -63,12 +56,7 @@ pub view Board(
 }
 
 // What's written on a board. It's drawn apart, so that ribbons can pass underneath.
-pub view Writing(
-  sign: Int,
-  post: Post,
-  corner: Point,
-  face: Face,
-) {
+pub view Writing(sign: Int, post: Post, corner: Point, face: Face) {
   live lettering = set_wording(face.words)
 
   <g
@@ -79,7 +67,11 @@ pub view Writing(
   >
     <text class="paint-name" x="50" y="20.5">{post.color.name}</text>
     for at, word in @lettering.words key at {
-      <Word word={word} size={@lettering.font_size} is_taped={face.violations.any(it => it.at == at)}/>
+      <Word
+        word={word}
+        size={@lettering.font_size}
+        is_taped={face.violations.any(it => it.at == at)}
+      />
     }
     if face.is_lawful { <Stamp/> }
   </g>

@@ -9,7 +9,15 @@ import ./grounds { Backdrop, Footpath, Plot }
 import ./inspector { Inspector }
 import ./ribbons { Ribbons }
 
-pub view Scene(layout: Layout, faces: List<Face>, is_open: Bool, weather: Weather, frame: Frame, selected: Int, on.select: Int) {
+pub view Scene(
+  layout: Layout,
+  faces: List<Face>,
+  is_open: Bool,
+  weather: Weather,
+  frame: Frame,
+  selected: Int,
+  on.select: Int,
+) {
   live posts = layout.posts
   live foot = frame.foot(@posts[selected])
   live is_on_right = @foot.x > frame.width / 2.0
@@ -41,14 +49,16 @@ pub view Scene(layout: Layout, faces: List<Face>, is_open: Bool, weather: Weathe
         on.select={on.select(sign)}
       />
     }
-    <Ribbons key={selected} posts={@posts} face={faces[selected]} sign={selected} frame={frame} is_in_front={true}/>
+    <Ribbons
+      key={selected}
+      posts={@posts}
+      face={faces[selected]}
+      sign={selected}
+      frame={frame}
+      is_in_front={true}
+    />
     for sign, post in @posts key sign {
-      <Writing
-        sign={sign}
-        post={post}
-        corner={frame.corner(post)}
-        face={faces[sign]}
-      />
+      <Writing sign={sign} post={post} corner={frame.corner(post)} face={faces[sign]}/>
     }
     <Inspector
       at={@foot.plus(if @is_on_right { -116.0 } else { 116.0 }, 42.0)}

@@ -3,10 +3,10 @@ import unicode
 import ../audience { Audience }
 import ../ban { Ban }
 import ../draft { Draft, examine_among }
-import ../inspection { Violation }
+import ../inspection { Violation, Wording }
 import ../layout { Layout }
 import ../order { Order, read_sign }
-import ../park { Park }
+import ../park { Park, all_obey, can_be_passed }
 import ../visit { Visit }
 import ./plan { Plan, Version }
 
@@ -18,8 +18,29 @@ pub fn is_name(text: Str) -> Bool {
   1 <= name.char_count() <= longest_name and not name.has('\n') and not name.has('\r')
 }
 
+// Some original has tape on it.
+spec fn starts_shut(layout: Layout, originals: [Wording]) -> Bool {
+  any giver, words in originals {
+    read_sign(layout, giver, words) is :understood(order) and not all_obey(order, originals)
+  }
+}
+
 // The park that's played, if the plan is approved.
 pub fn approve(plan: Plan) -> Park? {
+  spec originals = plan.wordings(:original)
+  spec passed = plan.wordings(:passed)
+  claim (result is not none)
+    == (is_name(plan.name)
+      and plan.is_laid_out()
+      and can_be_passed(plan.layout(), originals, passed)
+      and starts_shut(plan.layout(), originals))
+  claim if result is some(park) {
+    park.layout == plan.layout() and park.originals == originals and park.passed == passed
+  }
+
+  // Nobody is handed a park that's been solved for them.
+  claim if result is some(park) { not Visit(park).are_gates_open() }
+
   if not is_name(plan.name) or not plan.is_laid_out() { return none }
   park = Park.approve(plan.layout(), plan.wordings(:original), plan.wordings(:passed)) catch _ {
     return none

@@ -73,6 +73,25 @@ pub fn Plan.index_at(self, plot: Plot) -> Int { @signs.count(sign => Int(sign.pl
 
 // A change that doesn't fit the plan does nothing, since another tab may have got there first.
 pub fn Plan.apply(edit self, change: Change) {
+  claim if (old self).is_laid_out() { @is_laid_out() }
+
+  // Only the sign that a change is about can be lost or altered, however the others are renumbered.
+  claim every sign in old @signs { change.is_about(sign.plot) or @signs.has(sign) }
+
+  claim if change is :remove_sign(plot)
+      and (old self).is_laid_out()
+      and old @signs.size > fewest_signs {
+    not @has_sign(plot) and every path in @paths { path.0 != plot and path.1 != plot }
+  }
+
+  // A path only goes if it's taken up, or if one of its signs is removed.
+  claim every path in old @paths {
+    @paths.has(path)
+      or change == :remove_path(path)
+      or change == :remove_sign(path.0)
+      or change == :remove_sign(path.1)
+  }
+
   match change {
     :name(name) => @name = name
     :weather(weather) => @weather = weather
@@ -84,6 +103,13 @@ pub fn Plan.apply(edit self, change: Change) {
     :write(plot, :passed, text) => if edit @sign_on(plot) is some(sign) { sign.passed = text }
     :lay_path(side) => if @can_join(side) and not @paths.has(side) { @paths.push(side) }
     :remove_path(side) => @paths.retain(path => path != side)
+  }
+}
+
+spec fn Change.is_about(self, plot: Plot) -> Bool {
+  match self {
+    :remove_sign(it) | :paint(it, _) | :ground(it, _) | :write(it, _, _) => it == plot
+    else => false
   }
 }
 
@@ -130,6 +156,15 @@ pub fn Plan.tidied(self) -> Plan {
       passed: split_words(sign.passed).join(" "),
     }),
     paths: @paths.sorted_by(path => (Int(path.0), Int(path.1))),
+  }
+}
+
+// No plan that's laid out has a seventh sign, or two on one plot.
+pub proof fn signs_fit_the_plots(plan: Plan) {
+  require plan.is_laid_out()
+  claim 2 <= plan.signs.size <= 6
+  claim every i, a in plan.signs {
+    every j, b in plan.signs { i == j or a.plot != b.plot }
   }
 }
 

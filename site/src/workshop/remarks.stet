@@ -25,9 +25,12 @@ pub fn obstacle_text(review: Review, obstacle: Obstacle) -> Text {
   match obstacle {
     :unnamed => "The park needs a name of 1 to {longest_name} characters."
     :misshapen => "Its signs and paths don’t fit the workshop’s six plots."
-    :unreadable_original(sign) if review.originals[sign].words.is_empty() => "Sign {sign + 1} has no original wording."
-    :unreadable_original(sign) => "Sign {sign + 1}’s original wording isn’t understood. {original_remark(review, sign)}"
-    :unfaithful_passed(sign) if review.passed[sign].words.is_empty() => "Sign {sign + 1} has no passed wording."
+    :unreadable_original(sign) if review.originals[sign].words.is_empty() =>
+      "Sign {sign + 1} has no original wording."
+    :unreadable_original(sign) =>
+      "Sign {sign + 1}’s original wording isn’t understood. {original_remark(review, sign)}"
+    :unfaithful_passed(sign) if review.passed[sign].words.is_empty() =>
+      "Sign {sign + 1} has no passed wording."
     :unfaithful_passed(sign) => "Sign {sign + 1}’s passed wording doesn’t give its original’s order. {passed_remark(review, sign)}"
     :unlawful_passed(sign, violation) => {
       word = review.passed[sign].words[violation.at]

@@ -6,8 +6,20 @@ pub const tea_lawn = Plan {
   name: "Tea Lawn",
   weather: :morning,
   signs: [
-    PlannedSign { plot: :top_left, color: :red, ground: :lawn, original: "BLUE SIGNS MUST NEVER USE THE LETTER S", passed: "NAVY SIGNS MUST SKIP S" },
-    PlannedSign { plot: :top_middle, color: :blue, ground: :pond, original: "RED SIGNS MUST NOT USE THE LETTER E", passed: "NO E ON MY NEIGHBOR" },
+    PlannedSign {
+      plot: :top_left,
+      color: :red,
+      ground: :lawn,
+      original: "BLUE SIGNS MUST NEVER USE THE LETTER S",
+      passed: "NAVY SIGNS MUST SKIP S",
+    },
+    PlannedSign {
+      plot: :top_middle,
+      color: :blue,
+      ground: :pond,
+      original: "RED SIGNS MUST NOT USE THE LETTER E",
+      passed: "NO E ON MY NEIGHBOR",
+    },
   ],
   paths: [(:top_left, :top_middle)],
 }
@@ -29,8 +41,16 @@ pub fn misshapen_plans() -> List<Plan> {
     Plan { ..tea_lawn, signs: [], paths: [] },
     Plan { ..tea_lawn, paths: tea_lawn.paths + tea_lawn.paths },
     Plan { ..tea_lawn, paths: [(:top_left, :top_middle), (:top_left, :top_left)] },
-    Plan { ..tea_lawn, signs: [first, PlannedSign { ..second, plot: :top_right }], paths: [(:top_left, :top_right)] },
-    Plan { ..tea_lawn, signs: [first, PlannedSign { ..second, plot: :bottom_middle }], paths: [(:top_left, :bottom_middle)] },
+    Plan {
+      ..tea_lawn,
+      signs: [first, PlannedSign { ..second, plot: :top_right }],
+      paths: [(:top_left, :top_right)],
+    },
+    Plan {
+      ..tea_lawn,
+      signs: [first, PlannedSign { ..second, plot: :bottom_middle }],
+      paths: [(:top_left, :bottom_middle)],
+    },
   ]
 }
 
@@ -53,6 +73,7 @@ pub fn write_sign(tab: BrowserTab, number: Int, original: Str, passed: Str) {
 // The obstacles that the workshop lists. It has to call the plan approved just when there are none.
 pub fn obstacles(tab: BrowserTab) -> List<Text> {
   listed = tab.texts(css("#approval li"))
-  expect tab.texts(css("#approval h2")) == [if listed.is_empty() { "Approved" } else { "Not approved yet" }]
+  expect tab.texts(css("#approval h2"))
+    == [if listed.is_empty() { "Approved" } else { "Not approved yet" }]
   listed
 }

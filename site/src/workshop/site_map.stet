@@ -8,7 +8,9 @@ pub view SiteMap() {
   <div id="site-map" role="group" aria-label="Plots and paths">
     for plot in Plot.all {
       <PlotButton plot={plot}/>
-      for at, side in sides if side.0 == plot and bench.plan.can_join(side) key at { <PathBox side={side}/> }
+      for at, side in sides if side.0 == plot and bench.plan.can_join(side) key at {
+        <PathBox side={side}/>
+      }
     }
   </div>
 }
@@ -24,7 +26,9 @@ view PlotButton(plot: Plot) {
     class.taken={@is_taken}
     style.grid-column="{plot.column + 1}"
     style.grid-row="{plot.row + 1}"
-    aria-label={if @is_taken { "Sign {@sign + 1}, {plot.label}" } else { "Add a sign, {plot.label}" }}
+    aria-label={
+      if @is_taken { "Sign {@sign + 1}, {plot.label}" } else { "Add a sign, {plot.label}" }
+    }
     aria-current={if @is_taken and @sign == bench.sign { "true" }}
     on.click={
       if not @is_taken { bench.change(:add_sign(plot)) }

@@ -121,7 +121,9 @@ pub view Approval() {
           if @is_approved { "Approved" } else { "Not approved yet" }
         </h2>
       </div>
-      <button class="primary" disabled={not @is_approved} on.click={go_to(shelf.add(bench.plan))}>"Add to My parks"</button>
+      <button class="primary" disabled={not @is_approved} on.click={go_to(shelf.add(bench.plan))}>
+        "Add to My parks"
+      </button>
     </header>
     <Obstacles review={bench.findings}/>
   </section>
