@@ -31,10 +31,15 @@ pub fn read_link(fragment: Str) -> Plan {
 }
 
 fn unpack(fragment: Str) -> Plan? {
-  (checksum, some(body)) = (try fragment.strip_prefix("park=")).cut('.') else return none
-  if checksum != "{crc.crc32(0, body)}" { return none }
-  text = try codec.from_base64_exact(body, codec.base64_url_safe)
-  json.decode_strict<Plan>(text) catch _ { return none }
+  // Only the very text that the page would write for a plan stands for it.
+  claim if result is some(plan) { fragment == write_link(plan) }
+
+  (_, some(body)) = (try fragment.strip_prefix("park=")).cut('.') else return none
+  bytes = try codec.from_base64_exact(body, codec.base64_url_safe)
+  plan = try json.try_decode<Plan>(try bytes.utf8())
+
+  // This checks the checksum, and that the link has nothing in it besides the plan.
+  if write_link(plan) == fragment { plan } else { none }
 }
 
 // A link gives its receiver exactly the plan that was put in it.
