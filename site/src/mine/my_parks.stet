@@ -87,7 +87,7 @@ action confirm_copying(plan: Plan, title: Text) {
 
   is_sure = await dialog.confirm(
     "Replace the workshop’s plan?",
-    detail: "A copy of {title} will take its place.",
+    detail: "A copy of {title} will take its place. Its passed wordings will be on show, which gives away its answers.",
     accept: "Replace",
     is_destructive: true,
   )

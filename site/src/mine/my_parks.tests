@@ -55,13 +55,14 @@ test "removing a park needs a yes, and takes its wordings and drafts with it" {
   expect gates(tab) == "CLOSED" and tab.value("Wording") == "red signs must not use the letter e "
 }
 
-test "copying a park to the workshop needs a yes, and gives the whole plan" {
+test "copying a park to the workshop warns of its answers, needs a yes, and gives the whole plan" {
   tab = open_tab("/")
   add_park(tab, tea_lawn)
   solve_tea_lawn(tab)
   tab.click("Workshop")
   tab.type("Name", "Half Done")
   press_for(tab, 1, "Copy to the workshop")
+  expect tab.has_text(css("dialog"), "Its passed wordings will be on show")
   tab.press("escape")
   tab.click("Workshop")
   expect tab.value("Name") == "Half Done"
