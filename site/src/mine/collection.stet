@@ -2,8 +2,9 @@
 // save can't overwrite another park, and one that's damaged takes no other with it.
 import crc
 import json { Json }
+import unicode
 import ../puzzle { Puzzle }
-import ../workshop/approval { approve }
+import ../workshop/approval { approve, is_name }
 import ../workshop/plan { Plan }
 
 // A park's progress is saved under the same key, which none of the eleven could have.
@@ -89,6 +90,7 @@ pub fn place_for(texts: Texts, plan: Plan) -> Place {
   }
 
   // The key comes from the plan, so two tabs that add it at the same moment still list it once.
+  // A park that has been renamed may still have this one.
   var key = "{key_prefix}{crc.crc32(0, json.encode(wanted)).hex(8)}"
   while texts.has(key) { key.add("+") }
   :fresh(key, json.encode(Saved { number: last.checked_add(1) else last, plan: wanted }))
@@ -97,3 +99,22 @@ pub fn place_for(texts: Texts, plan: Plan) -> Place {
 spec fn holds(text: Text, plan: Plan) -> Bool {
   json.try_decode<Saved>(text) is some(saved) and saved.plan.tidied() == plan.tidied()
 }
+
+pub type RenameRefusal = unplayable | bad_name | same_as(key: Text)
+
+// What to save in place of a park's text, or none if it has that name already. It keeps its key,
+// and so its progress.
+pub fn renamed_text(texts: Texts, key: Text, typed: Str) -> Text? {
+  saved = saved_under(texts, key) else fail RenameRefusal.unplayable
+  if approve(saved.plan) is none { fail RenameRefusal.unplayable }
+
+  name = unicode.trim(typed)
+  if not is_name(name) { fail RenameRefusal.bad_name }
+  if name == unicode.trim(saved.plan.name) { return none }
+
+  plan = Plan { ..saved.plan, name }
+  if place_for(texts, plan) is :known(twin) { fail RenameRefusal.same_as(twin) }
+  json.encode(Saved { ..saved, plan })
+}
+
+fn saved_under(texts: Texts, key: Text) -> Saved? { json.try_decode<Saved>(try texts.get(key)) }

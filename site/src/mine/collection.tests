@@ -86,3 +86,73 @@ test "a misshapen plan isn't played, nor taken for the one that it would be repa
   for plan in misshapen_plans() + [tea_lawn] { _ = add(edit texts, plan) }
   expect list_entries(texts).filter_map(entry => entry.puzzle.map(_ => entry.number)) == [10]
 }
+
+fn rename(edit texts: Texts, key: Text, typed: Str) {
+  texts[key] = renamed_text(texts, key, typed) else panic("it has that name already")
+}
+
+test "renaming changes just the name in what's saved, and drops its outer spaces" {
+  (typed, name) = each<(Text, Text)>(
+    ("  Cake Walk  ", "Cake Walk"),
+    ("\u{a0}tea  lawn\t", "tea  lawn"),
+    ("x", "x"),
+    (" {"W".repeat(30)} ", "W".repeat(30)),
+    ("🌳".repeat(30), "🌳".repeat(30)),
+  )
+  var texts: Texts = Map()
+  key = add(edit texts, tea_lawn)
+
+  // Even a plan that the page wouldn't have saved like this is left as it is.
+  texts[key] = texts[key].replace("navy", "Navy,")
+  expect renamed_text(texts, key, typed) == texts[key].replace("Tea Lawn", name)
+}
+
+test "a new name is held to the workshop's limits, and the present one needs no saving" {
+  var texts: Texts = Map()
+  key = add(edit texts, tea_lawn)
+  for typed in ["", "   ", "W".repeat(31), "🇫🇷".repeat(16), "Cake\nWalk"] {
+    expect renamed_text(texts, key, typed) fails :bad_name
+  }
+
+  expect renamed_text(texts, key, each("Tea Lawn", " Tea Lawn  ")) is none
+}
+
+test "only a playable park of mine can be renamed, even if its name is all that's wrong" {
+  var texts: Texts = Map()
+  key = add(edit texts, tea_lawn)
+  expect renamed_text(texts, puzzles[0].key, "Cake Walk") fails :unplayable
+
+  (before, after) = each(("navy", "blue"), ("\{", ""), ("Tea Lawn", ""))
+  texts[key] = texts[key].replace(before, after)
+  expect renamed_text(texts, key, "Cake Walk") fails :unplayable
+}
+
+test "parks may come to share a name, but not to be the same park" {
+  var texts: Texts = Map()
+  first = add(edit texts, tea_lawn)
+  alike = add(edit texts, tea_lawn_with([:name("test")]))
+  unlike = add(edit texts, tea_lawn_with([:name("test"), :weather(:night)]))
+  expect renamed_text(texts, alike, " Tea Lawn") fails RenameRefusal.same_as(first)
+
+  rename(edit texts, unlike, "Tea Lawn")
+  expect list_entries(texts).filter_map(it => it.plan?.name) == ["Tea Lawn", "test", "Tea Lawn"]
+}
+
+test "a renamed park is found by its new name, and its old name makes another park" {
+  var texts: Texts = Map()
+  key = add(edit texts, tea_lawn)
+  rename(edit texts, key, "Cake Walk")
+  expect add(edit texts, tea_lawn_with([:name("Cake Walk")])) == key
+
+  other = add(edit texts, tea_lawn)
+  expect list_entries(texts).map(it => (it.key, it.number)) == [(key, 1), (other, 2)]
+}
+
+test "renaming keeps the order and the numbers of parks that two tabs gave the same number" {
+  var texts: Texts = Map()
+  keys = ["A", "B", "C"].map(name => add(edit texts, tea_lawn_with([:name(name)])))
+  texts[keys[1]] = texts[keys[1]].replace(`"number":2`, `"number":1`)
+  before = list_entries(texts).map(it => (it.key, it.number))
+  rename(edit texts, keys[each(0..3)], each("0", "Z"))
+  expect list_entries(texts).map(it => (it.key, it.number)) == before
+}
