@@ -100,7 +100,7 @@ spec fn holds(text: Text, plan: Plan) -> Bool {
   json.try_decode<Saved>(text) is some(saved) and saved.plan.tidied() == plan.tidied()
 }
 
-pub type RenameRefusal = unplayable | bad_name | same_as(key: Text)
+pub type RenameRefusal = unplayable | bad_name | same_as(key: Text) | not_saved
 
 // What to save in place of a park's text, or none if it has that name already. It keeps its key,
 // and so its progress.

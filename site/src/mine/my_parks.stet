@@ -9,6 +9,7 @@ import ../workshop/bench
 import ../workshop/obstacles { Obstacles }
 import ../workshop/plan { Plan }
 import ./collection { Entry }
+import ./renaming { Rename }
 import ./sharing { CopyLink }
 import ./shelf
 
@@ -47,6 +48,7 @@ view Row(entry: Entry) {
           "Play"
         </button>
         <CopyLink plan={plan} title={@title}/>
+        <Rename entry={entry} name={plan.name} title={@title}/>
       }
       if entry.plan is some(plan) {
         <button

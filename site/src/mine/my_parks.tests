@@ -1,9 +1,9 @@
-import test_tabs { BrowserTab, css, open_blank_tab, open_tab }
+import test_tabs { css, open_blank_tab, open_tab }
 import ../catalog { puzzles }
 import ../helpers { gates, on_board, reword, solve_first_park }
 import ../workshop/samples { obstacles, tea_lawn, tea_lawn_with }
 import ./collection { key_prefix }
-import ./steps { add_park, all_saved, listed, press_for, remove_park, solve_tea_lawn }
+import ./steps { add_park, all_saved, listed, press_for, remove_park, solve_tea_lawn, tamper }
 
 with test_tabs
 
@@ -72,12 +72,6 @@ test "copying a park to the workshop warns of its answers, needs a yes, and give
   expect tab.value("Name") == "Tea Lawn" and tab.is_focused(css("#workshop-name"))
   tab.click("Add to My parks")
   expect gates(tab) == "OPEN" and listed(tab).size == 1
-}
-
-fn tamper(tab: BrowserTab, before: Str, after: Str) {
-  key = tab.stored_keys(:local).first_where(it => it.starts_with(key_prefix))
-    else panic("no park is saved")
-  tab.store(:local, key, (tab.stored(:local, key) else "").replace(before, after))
 }
 
 test "a saved park that's no longer approved says why, and can only be copied or removed" {

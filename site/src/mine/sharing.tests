@@ -1,19 +1,10 @@
-import test_tabs { BrowserTab, css, open_tab }
+import test_tabs { css, open_tab }
 import ../helpers { gates, on_board, reword }
 import ../workshop/samples { misshapen_plans, tea_lawn, tea_lawn_with }
 import ./link { write_link }
-import ./steps { add_park, all_saved, listed, remove_park, solve_tea_lawn }
+import ./steps { add_park, all_saved, copy_link, listed, remove_park, solve_tea_lawn }
 
 with test_tabs
-
-// Returns the link without its scheme and host.
-fn copy_link(tab: BrowserTab) -> Text {
-  tab.click("Copy link")
-  expect tab.has_text(css(".toasts"), "The link has been copied.")
-  (host, some(rest)) = (tab.copied() else "").cut_text("/#") else panic("that's no link")
-  expect host.starts_with("http") and not host.has('?')
-  "/#{rest}"
-}
 
 test "a link gives a friend the park and none of the progress, and acts only once" {
   tab = open_tab("/")

@@ -2,7 +2,7 @@
 import storage
 import widgets/toasts
 import ../workshop/plan { Plan }
-import ./collection { Texts, key_prefix, list_entries, place_for }
+import ./collection { RenameRefusal, Texts, key_prefix, list_entries, place_for, renamed_text }
 
 var texts = stored_texts()
 
@@ -50,6 +50,14 @@ fn save(key: Text, text: Text) {
     kind: :error,
     duration: 0s,
   )
+}
+
+// A name that storage won't take is refused, or other tabs would go on showing the old one.
+pub fn rename(key: Text, typed: Str) {
+  read_again()
+  text = renamed_text(@texts, key, typed) else return
+  if not Storage.set(:local, key, text) { fail RenameRefusal.not_saved }
+  read_again()
 }
 
 pub fn remove(key: Text) {

@@ -1,0 +1,172 @@
+import json
+import test_tabs { BrowserTab, css, in_row, open_tab }
+import ../catalog { puzzles }
+import ../helpers { gates, on_board, reword }
+import ../workshop/samples { tea_lawn_with, workshop_key }
+import ./link { read_link }
+import ./steps {
+  add_park, all_saved, copy_link, listed, press_for, rename_park, saved_key, solve_tea_lawn, tamper,
+}
+
+with test_tabs
+
+const at_night = tea_lawn_with([:weather(:night)])
+
+// Tea Lawn is being played, and is both the only one of My parks and the workshop's plan.
+fn open_tea_lawn() -> BrowserTab {
+  tab = open_tab("/")
+  add_park(tab, at_night)
+  tab
+}
+
+test "a renamed park keeps its number and its progress, and the workshop's plan keeps its name" {
+  tab = open_tea_lawn()
+  solve_tea_lawn(tab)
+  rename_park(tab, 1, "  Cake Walk  ")
+  if each(false, true) { tab.reload() }
+  expect listed(tab) == ["Cake Walk No. 1: 2 signs · night · gates open"]
+
+  tab.click("Play")
+  expect tab.texts(css("#park-name")) == ["Cake Walk"]
+  expect tab.has_text(css("#certificate"), "Cake Walk has been read")
+  wordings: List<Text> = ["COBALT SIGNS MUST OMIT S", "NO E ON A RUBY BOARD"]
+  expect [on_board(tab, 1), on_board(tab, 2)] == wordings
+  expect tab.texts(css("#certificate strong")).map(it => it.upper_ascii()) == wordings
+  tab.click("Workshop")
+  expect tab.value("Name") == "Tea Lawn"
+}
+
+test "a second tab stays in the park, under its new name, with its wording and its draft" {
+  first = open_tea_lawn()
+  reword(first, 1, "COBALT SIGNS MUST OMIT S")
+  reword(first, 2, "NO E ON")
+  second = open_tab("/")
+  second.click("Sign 2")
+  rename_park(first, 1, "Cake Walk")
+  expect second.texts(css("#park-name")) == ["Cake Walk"]
+  expect on_board(second, 1) == "COBALT SIGNS MUST OMIT S" and second.value("Wording") == "NO E ON"
+
+  second.type("Wording", "NO E ON A RUBY BOARD")
+  rename_park(first, 1, "Bun Fight")
+  expect second.has_text(css("#certificate"), "Bun Fight has been read")
+}
+
+test "a refused name stays in the field, and neither it nor cancelling changes anything" {
+  tab = open_tea_lawn()
+  press_for(tab, 1, "Rename")
+  before = all_saved(tab)
+  expect tab.value("New name") == "Tea Lawn" and tab.is_focused("New name")
+  for typed in ["   ", "W".repeat(31)] {
+    tab.type("New name", typed)
+    expect tab.count(css("dialog [role=alert]")) == 0
+    tab.click("Rename park")
+    expect tab.texts(css("dialog [role=alert]")) == ["The park needs a name of 1 to 30 characters."]
+    expect tab.value("New name") == typed and tab.is_focused("New name")
+  }
+
+  tab.type("New name", "Cake Walk")
+  if each(false, true) { tab.click("Cancel") } else { tab.press("escape") }
+  expect all_saved(tab) == before and tab.is_focused("Rename")
+
+  tab.click("Rename")
+  expect tab.value("New name") == "Tea Lawn" and tab.count(css("dialog [role=alert]")) == 0
+  tab.click("Rename park")
+  expect all_saved(tab) == before and tab.is_focused("Rename") and tab.count(css("dialog")) == 0
+}
+
+test "a renamed park's link has its new name, and leads back to it" {
+  tab = open_tea_lawn()
+  solve_tea_lawn(tab)
+  rename_park(tab, 1, "Cake Walk")
+  link = copy_link(tab)
+  expect read_link(link[2..]) == tea_lawn_with([:weather(:night), :name("Cake Walk")]).tidied()
+
+  friend = open_tab(link, browser: "friend")
+  expect friend.texts(css("#park-name")) == ["Cake Walk"] and copy_link(friend) == link
+  expect listed(friend) == ["Cake Walk No. 1: 2 signs · night · gates shut"]
+
+  tab.visit(link)
+  expect tab.has_text(css(".welcome"), "No. 1 in My parks.") and gates(tab) == "OPEN"
+  expect listed(tab) == ["Cake Walk No. 1: 2 signs · night · gates open"]
+}
+
+test "a park can take the name of one of the eleven, and is copied to the workshop under it" {
+  set_time_limit(120s)
+  tab = open_tea_lawn()
+  tab.click("Duck Pond")
+  for sign, words in puzzles[1].park.passed { reword(tab, sign + 1, words.join(" ")) }
+  expect not tab.is_visible("Rename")
+  rename_park(tab, 1, "Duck Pond")
+  expect listed(tab) == ["Duck Pond No. 1: 2 signs · night · gates shut"]
+  expect tab.texts(css("nav .open")) == ["2"]
+
+  tab.click("Copy to the workshop")
+  expect tab.has_text(css("dialog"), "Its passed wordings will be on show")
+  tab.click("Replace")
+  expect tab.value("Name") == "Duck Pond"
+}
+
+test "a park that's no longer approved has no Rename button" {
+  tab = open_tea_lawn()
+  tab.click("My parks")
+  expect tab.is_visible("Rename")
+  tamper(tab, "navy signs must skip s", "BLUE SIGNS MUST SKIP S")
+  expect listed(tab) == ["Tea Lawn No. 1: 2 signs · night · no longer approved"]
+  expect not tab.is_visible("Rename")
+}
+
+test "a name that would list one park twice is refused, and can be corrected" {
+  tab = open_tea_lawn()
+  solve_tea_lawn(tab)
+  add_park(tab, tea_lawn_with([:weather(:night), :name("test")]))
+  before = all_saved(tab)
+  rename_park(tab, 2, "Tea Lawn")
+  expect tab.has_text(css("dialog [role=alert]"), "No. 1 is just like this park")
+  expect all_saved(tab) == before
+
+  tab.type("New name", "A Tea Lawn")
+  tab.press("enter")
+  expect tab.is_focused(in_row("No. 2", "Rename"))
+  expect listed(tab) == [
+    "Tea Lawn No. 1: 2 signs · night · gates open",
+    "A Tea Lawn No. 2: 2 signs · night · gates shut",
+  ]
+}
+
+test "a name that can't be saved is refused, until there's room" {
+  tab = open_tab("/")
+  is_park_saved = each(true, false)
+  if is_park_saved { add_park(tab, at_night) } else { add_unsaved(tab) }
+  tab.set_storage_full(true)
+  rename_park(tab, 1, "A Longer Name")
+  expect tab.has_text(css("dialog [role=alert]"), "couldn’t save the new name")
+  expect tab.texts(css(".park h3")) == ["Tea Lawn No. 1"]
+
+  tab.set_storage_full(false)
+  tab.click("Rename park")
+  tab.reload()
+  expect listed(tab) == ["A Longer Name No. 1: 2 signs · night · gates shut"]
+}
+
+fn add_unsaved(tab: BrowserTab) {
+  tab.store(:local, workshop_key, json.encode(at_night))
+  tab.click("Workshop")
+  tab.set_storage_full(true)
+  tab.click("Add to My parks")
+}
+
+test "a tab that missed a park's removal or damage doesn't bring it back by renaming it" {
+  tab = open_tea_lawn()
+  press_for(tab, 1, "Rename")
+  if each(false, true) {
+    tab.store(:local, saved_key(tab), none, is_heard: false)
+  } else {
+    tamper(tab, "navy", "blue", is_heard: false)
+  }
+
+  before = all_saved(tab)
+  tab.type("New name", "Cake Walk")
+  tab.press("enter")
+  expect all_saved(tab) == before and tab.has_text(css(".toasts"), "it wasn’t renamed")
+  expect tab.count(css("dialog")) == 0 and tab.is_focused(css("#my-parks-name"))
+}
