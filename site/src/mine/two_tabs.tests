@@ -4,19 +4,31 @@ import test_tabs { BrowserTab, css, open_tab }
 import ../helpers { on_board }
 import ../puzzle { Weather }
 import ../workshop/samples { tea_lawn, tea_lawn_with }
-import ./steps { add_park, listed, press_for, remove_park }
+import ./steps { add_park, listed, press_for, remove_park, rename_park }
 
 with test_tabs
 
-data Kept { number: Int, weather: Weather, wording: Text }
+data Kept { number: Int, name: Text, weather: Weather, wording: Text }
 
 const wordings: List<Text> = ["NAVY SIGNS OMIT S", "NO S ON BLUE SIGNS", "BAN S ON AZURE SIGNS"]
+const names: List<Text> = ["Welcome Green", "Cake Walk"]
 const original = tea_lawn.signs[0].original
 
 fn add(tab: BrowserTab, edit parks: List<Kept>, weather: Weather) {
-  add_park(tab, tea_lawn_with([:name("Welcome Green"), :weather(weather)]))
-  if parks.any(park => park.weather == weather) { return }
-  parks.push(Kept { number: (parks.last()?.number else 0) + 1, weather, wording: original })
+  add_park(tab, tea_lawn_with([:name(names[0]), :weather(weather)]))
+  if parks.any(park => park.name == names[0] and park.weather == weather) { return }
+  number = (parks.last()?.number else 0) + 1
+  parks.push(Kept { number, name: names[0], weather, wording: original })
+}
+
+fn swap_name(tab: BrowserTab, edit parks: List<Kept>, at: Int) {
+  name = if parks[at].name == names[0] { names[1] } else { names[0] }
+  rename_park(tab, parks[at].number, name)
+  if parks.any(park => park.name == name and park.weather == parks[at].weather) {
+    tab.click("Cancel")
+  } else {
+    parks[at].name = name
+  }
 }
 
 test "nothing that's done to one park, or in the workshop, loses another or its progress" {
@@ -25,8 +37,8 @@ test "nothing that's done to one park, or in the workshop, loses another or its 
   tabs = [open_tab("/"), open_tab("/")]
   tabs[0].type("Wording", "No E on red signs")
   var parks: List<Kept> = []
-  for _ in 0..30 {
-    (tab, step, at) = (tabs[dice.below(2)], dice.below(8), dice.below(max(parks.size, 1)))
+  for _ in 0..38 {
+    (tab, step, at) = (tabs[dice.below(2)], dice.below(10), dice.below(max(parks.size, 1)))
     if step < 2 or parks.is_empty() {
       add(tab, edit parks, Weather.all[dice.below(5)])
     } else if step < 5 {
@@ -45,17 +57,20 @@ test "nothing that's done to one park, or in the workshop, loses another or its 
     } else if step == 6 {
       press_for(tab, parks[at].number, "Copy to the workshop")
       tab.click("Replace")
-    } else {
+      expect tab.value("Name") == parks[at].name
+    } else if step == 7 {
       tab.reload()
+    } else {
+      swap_name(tab, edit parks, at)
     }
   }
 
   for tab in tabs[..] + [open_tab("/")] {
     expect listed(tab)
-      == parks.map(it => "Welcome Green No. {it.number}: 2 signs · {it.weather.name} · gates shut")
+      == parks.map(it => "{it.name} No. {it.number}: 2 signs · {it.weather.name} · gates shut")
     for park in parks {
       press_for(tab, park.number, "Play")
-      expect on_board(tab, 1) == park.wording
+      expect on_board(tab, 1) == park.wording and tab.texts(css("#park-name")) == [park.name]
     }
 
     tab.click(css("nav button", text: "1"))
