@@ -31,7 +31,7 @@ pub live sign = if @place.0 == @puzzle.key and @place.1 < @puzzle.park.size() {
 
 // The park's index among the eleven, or else its entry in My parks.
 pub live park = puzzles.find_where(it => it.key == @puzzle.key)
-pub live entry = shelf.entries.first_where(it => it.key == @puzzle.key)
+pub live entry = shelf.find(@puzzle.key)
 
 pub live visit = @signs.visit(@puzzle)
 
@@ -63,8 +63,7 @@ fn after(start: Int, count: Int) -> List<Int> {
 pub fn is_open(one: Puzzle) -> Bool { @signs.visit(one).are_gates_open() }
 
 fn find_puzzle(key: Text) -> Puzzle? {
-  puzzles.first_where(it => it.key == key)
-    else shelf.entries.first_where(it => it.key == key)?.puzzle
+  puzzles.first_where(it => it.key == key) else shelf.find(key)?.puzzle
 }
 
 pub fn enter_park(key: Text) {

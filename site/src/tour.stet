@@ -3,6 +3,8 @@ import icons { Icon }
 import widgets/dialog
 import ./catalog { puzzles }
 import ./game
+import ./mine/shelf
+import ./puzzle { Puzzle }
 import ./screen
 
 pub view ParkList() {
@@ -72,24 +74,30 @@ pub view StartOver() {
   <button
     class="ghost small"
     disabled={game.visit.hung == game.puzzle.park.originals}
-    on.click={await confirm_start_over()}
+    on.click={@starting_over = game.puzzle}
   >
     <Icon name={icons.rotate_ccw}/>
     "Start this park over"
   </button>
 }
 
-fn confirm_start_over() {
-  // The park may change while the question is open, if another tab removes it.
-  key = copy game.puzzle.key
+// The park that the question is about. Another tab may remove it while that's open, or rename it.
+var starting_over: Puzzle? = none
+live asked = @starting_over.map(it => shelf.find(it.key)?.puzzle else it)
+
+task confirm_start_over {
+  restart on @asked?.name
+
+  puzzle = @asked else return
   is_sure = await dialog.confirm(
-    "Start {game.puzzle.name} over?",
+    "Start {puzzle.name} over?",
     detail: "Its signs will go back to their original wordings.",
     accept: "Start over",
     is_destructive: true,
   )
+  @starting_over = none
   if not is_sure { return }
-  game.start_over(key)
+  game.start_over(puzzle.key)
 
   // The button that asked is disabled now, so it can't have the focus back.
   Window.focus("sign-1")

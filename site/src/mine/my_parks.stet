@@ -7,11 +7,14 @@ import ../tour { go_to }
 import ../workshop/approval { review }
 import ../workshop/bench
 import ../workshop/obstacles { Obstacles }
-import ../workshop/plan { Plan }
 import ./collection { Entry }
 import ./renaming { Rename }
 import ./sharing { CopyLink }
 import ./shelf
+
+// The park that an open question is about, as it was when its button was pressed.
+var copying: Entry? = none
+var removing: Entry? = none
 
 pub view MyParks() {
   if shelf.entries.is_empty() {
@@ -50,21 +53,13 @@ view Row(entry: Entry) {
         <CopyLink plan={plan} title={@title}/>
         <Rename entry={entry} name={plan.name} title={@title}/>
       }
-      if entry.plan is some(plan) {
-        <button
-          class="ghost small"
-          aria-description={@title}
-          on.click={confirm_copying(plan, @title)}
-        >
+      if entry.plan is not none {
+        <button class="ghost small" aria-description={@title} on.click={@copying = entry}>
           <Icon name={icons.hammer}/>
           "Copy to the workshop"
         </button>
       }
-      <button
-        class="ghost small"
-        aria-description={@title}
-        on.click={confirm_removal(entry.key, @title)}
-      >
+      <button class="ghost small" aria-description={@title} on.click={@removing = entry}>
         <Icon name={icons.trash_2}/>
         "Remove"
       </button>
@@ -84,32 +79,43 @@ fn status_of(entry: Entry) -> Text {
   if game.is_open(puzzle) { "gates open" } else { "gates shut" }
 }
 
-action confirm_copying(plan: Plan, title: Text) {
-  skip if running
+// Another tab may rename the park while a question is open, and then it's asked afresh.
+fn latest(asked: Entry?) -> Entry? {
+  entry = try asked
+  if shelf.find(entry.key) is some(now) and now.plan is not none { now } else { entry }
+}
 
+task confirm_copying {
+  restart on latest(@copying).map(title_of)
+
+  entry = latest(@copying) else return
+  plan = entry.plan else return
   is_sure = await dialog.confirm(
     "Replace the workshop’s plan?",
-    detail: "A copy of {title} will take its place. Its passed wordings will be on show, which gives away its answers.",
+    detail: "A copy of {title_of(entry)} will take its place. Its passed wordings will be on show, which gives away its answers.",
     accept: "Replace",
     is_destructive: true,
   )
+  @copying = none
   if not is_sure { return }
   bench.replace_plan(plan)
   go_to_workshop()
 }
 
-action confirm_removal(key: Text, title: Text) {
-  skip if running
+task confirm_removal {
+  restart on latest(@removing).map(title_of)
 
+  entry = latest(@removing) else return
   is_sure = await dialog.confirm(
-    "Remove {title}?",
+    "Remove {title_of(entry)}?",
     detail: "Your progress in it will go too.",
     accept: "Remove park",
     is_destructive: true,
   )
+  @removing = none
   if not is_sure { return }
-  shelf.remove(key)
-  game.start_over(key)
+  shelf.remove(entry.key)
+  game.start_over(entry.key)
   Window.focus("my-parks-name")
 }
 

@@ -83,7 +83,7 @@ fn refusal_text(refusal: RenameRefusal) -> Text {
   match refusal {
     :bad_name => "The park needs a name of 1 to {longest_name} characters."
     :same_as(key) => {
-      twin = shelf.entries.first_where(it => it.key == key).map(it => "No. {it.number}")
+      twin = shelf.find(key).map(it => "No. {it.number}")
       "{twin else "Another of My parks"} is just like this park, and has that name already. Choose another."
     }
     :unplayable => "That park has been removed or can no longer be played, so it wasn’t renamed."

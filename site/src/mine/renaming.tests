@@ -170,3 +170,41 @@ test "a tab that missed a park's removal or damage doesn't bring it back by rena
   expect all_saved(tab) == before and tab.has_text(css(".toasts"), "it wasn’t renamed")
   expect tab.count(css("dialog")) == 0 and tab.is_focused(css("#my-parks-name"))
 }
+
+test "a question that's open in another tab takes the new name, and can still be declined" {
+  (first, second) = (open_tea_lawn(), open_tab("/"))
+  reword(second, 1, "COBALT SIGNS MUST OMIT S")
+  button = each("Start this park over", "Copy to the workshop", "Remove")
+  if button != "Start this park over" { second.click("My parks") }
+  second.click(button)
+  expect second.has_text(css("dialog"), "Tea Lawn")
+  rename_park(first, 1, "Cake Walk")
+  expect second.has_text(css("dialog"), "Cake Walk") and not second.screen().contains("Tea Lawn")
+
+  before = all_saved(second)
+  second.press("escape")
+  expect second.count(css("dialog")) == 0 and second.is_focused(button)
+  expect all_saved(second) == before
+}
+
+test "a park that's renamed while the question is open goes to the workshop under its new name" {
+  (first, second) = (open_tea_lawn(), open_tab("/"))
+  press_for(second, 1, "Copy to the workshop")
+  rename_park(first, 1, "Cake Walk")
+  second.click("Replace")
+  expect second.value("Name") == "Cake Walk"
+}
+
+test "a question that was asked afresh goes with Back, and can be asked again and accepted" {
+  (first, second) = (open_tea_lawn(), open_tab("/"))
+  press_for(second, 1, "Remove")
+  rename_park(first, 1, "Cake Walk")
+  second.back()
+  rename_park(first, 1, "Bun Fight")
+  expect second.count(css("dialog")) == 0
+
+  press_for(second, 1, "Remove")
+  rename_park(first, 1, "Cake Walk")
+  second.click("Remove park")
+  expect second.count(css("dialog")) == 0 and listed(first) == []
+}

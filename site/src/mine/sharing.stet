@@ -46,13 +46,16 @@ pub BrowserCopier is Copier {
 }
 
 pub view CopyLink(plan: Plan, title: Str) {
+  // Only the page's address is kept, since another tab may rename the park while its link shows.
   var uncopied: Text? = none
+
+  fn link_from(address: Str) -> Text { "{address}#{write_link(plan.tidied())}" }
 
   action copy_link() {
     skip if running
 
-    address = "{window.origin}{screen.address_of(:park)}#{write_link(plan.tidied())}"
-    if await Copier.write(address) is :copied {
+    address = "{window.origin}{screen.address_of(:park)}"
+    if await Copier.write(link_from(address)) is :copied {
       toasts.show("The link has been copied.", kind: :success)
     } else {
       @uncopied = address
@@ -67,7 +70,7 @@ pub view CopyLink(plan: Plan, title: Str) {
     <dialog.Dialog aria-label="Copy this link" on.close={@uncopied = none}>
       <div class="stack">
         <p>"This browser wouldn’t copy the link to {title}, so here it is to copy by hand."</p>
-        <textarea aria-label="Link" readonly autofocus value={address}></textarea>
+        <textarea aria-label="Link" readonly autofocus value={link_from(address)}></textarea>
         <button on.click={@uncopied = none}>"Done"</button>
       </div>
     </dialog.Dialog>

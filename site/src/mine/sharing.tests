@@ -2,7 +2,7 @@ import test_tabs { css, open_tab }
 import ../helpers { gates, on_board, reword }
 import ../workshop/samples { misshapen_plans, tea_lawn, tea_lawn_with }
 import ./link { write_link }
-import ./steps { add_park, all_saved, copy_link, listed, remove_park, solve_tea_lawn }
+import ./steps { add_park, all_saved, copy_link, listed, remove_park, rename_park, solve_tea_lawn }
 
 with test_tabs
 
@@ -95,4 +95,13 @@ test "a link is shown if it can't be copied" with Copier = LockedClipboard {} {
   expect tab.is_focused("Link") and tab.count(css(".toast")) == 0
   tab.click("Done")
   expect tab.is_focused("Copy link")
+}
+
+test "a link that's on show follows a renaming in another tab" with Copier = LockedClipboard {} {
+  tab = open_tab("/")
+  add_park(tab, tea_lawn)
+  if each(false, true) { tab.click("My parks") }
+  tab.click("Copy link")
+  rename_park(open_tab("/"), 1, "Cake Walk")
+  expect tab.value("Link").ends_with("/#{write_link(tea_lawn_with([:name("Cake Walk")]).tidied())}")
 }

@@ -2,7 +2,9 @@
 import storage
 import widgets/toasts
 import ../workshop/plan { Plan }
-import ./collection { RenameRefusal, Texts, key_prefix, list_entries, place_for, renamed_text }
+import ./collection {
+  Entry, RenameRefusal, Texts, key_prefix, list_entries, place_for, renamed_text,
+}
 
 var texts = stored_texts()
 
@@ -12,6 +14,8 @@ var unsaved: Texts = Map()
 live other_tabs = storage.watch(key_prefix, on.outside_change: read_again())
 
 pub live entries = list_entries(@texts)
+
+pub fn find(key: Text) -> Entry? { @entries.first_where(it => it.key == key) }
 
 fn stored_texts() -> Texts {
   var found: Texts = Map()
