@@ -44,10 +44,12 @@ pub fn list_entries(texts: Texts) -> List<Entry> {
   entries
 }
 
-// It can be played just when its plan is approved, and then it's that park, with its own progress.
+// It can be played just when its plan is approved, and then it's that park, with its own progress,
+// under the name that it's listed by.
 spec fn is_judged(entry: Entry) -> Bool {
   match (entry.plan, entry.puzzle) {
-    (some(plan), some(puzzle)) => approve(plan) == puzzle.park and puzzle.key == entry.key
+    (some(plan), some(puzzle)) =>
+      approve(plan) == puzzle.park and puzzle.key == entry.key and puzzle.name == plan.name
     (some(plan), none) => approve(plan) is none
     (none, puzzle) => puzzle is none
   }
@@ -105,6 +107,35 @@ pub type RenameRefusal = unplayable | bad_name | same_as(key: Text) | not_saved
 // What to save in place of a park's text, or none if it has that name already. It keeps its key,
 // and so its progress.
 pub fn renamed_text(texts: Texts, key: Text, typed: Str) -> Text? {
+  spec wanted = unicode.trim(typed)
+
+  // Only a playable park is renamed, and a name is only refused if it's no name or makes a twin.
+  claim succeeds
+    == (saved_under(texts, key) is some(before)
+      and approve(before.plan) is not none
+      and is_name(wanted)
+      and (wanted == unicode.trim(before.plan.name)
+        or every _, other in texts { not holds(other, Plan { ..before.plan, name: wanted }) }))
+
+  // Nothing but the name is any different in what's saved.
+  claim if succeeds and saved_under(texts, key) is some(before) {
+    (result is none) == (wanted == unicode.trim(before.plan.name))
+      and if result is some(text) {
+        json.spells(text, Saved { ..before, plan: Plan { ..before.plan, name: wanted } })
+      }
+  }
+
+  // No name can leave a park unplayable, or make it another puzzle than the one that was solved.
+  claim if succeeds and result is some(text) and texts.get(key) is some(old_text) {
+    if read_entry(key, old_text) returns before {
+      if read_entry(key, text) returns after {
+        after.number == before.number
+          and before.puzzle is some(puzzle)
+          and after.puzzle == Puzzle { ..puzzle, name: wanted }
+      }
+    }
+  }
+
   saved = saved_under(texts, key) else fail RenameRefusal.unplayable
   if approve(saved.plan) is none { fail RenameRefusal.unplayable }
 
@@ -112,9 +143,23 @@ pub fn renamed_text(texts: Texts, key: Text, typed: Str) -> Text? {
   if not is_name(name) { fail RenameRefusal.bad_name }
   if name == unicode.trim(saved.plan.name) { return none }
 
+  proof any_name_will_do(saved.plan, name)
   plan = Plan { ..saved.plan, name }
   if place_for(texts, plan) is :known(twin) { fail RenameRefusal.same_as(twin) }
-  json.encode(Saved { ..saved, plan })
+  renamed = Saved { ..saved, plan }
+  text = json.encode(renamed)
+  proof reads_back(text, renamed)
+  text
+}
+
+proof fn reads_back(text: Text, saved: Saved) {
+  require json.spells(text, saved)
+  claim json.try_decode<Saved>(text) == saved
+}
+
+proof fn any_name_will_do(plan: Plan, name: Text) {
+  require approve(plan) is not none and is_name(name)
+  claim approve(Plan { ..plan, name }) == approve(plan)
 }
 
 fn saved_under(texts: Texts, key: Text) -> Saved? { json.try_decode<Saved>(try texts.get(key)) }

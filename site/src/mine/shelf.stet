@@ -58,6 +58,9 @@ fn save(key: Text, text: Text) {
 
 // A name that storage won't take is refused, or other tabs would go on showing the old one.
 pub fn rename(key: Text, typed: Str) {
+  // It leaves other parks, all progress and the workshop's plan alone, and never removes the park.
+  claim before Storage.set(_, written, text) { written == key and text is not none }
+
   read_again()
   text = renamed_text(@texts, key, typed) else return
   if not Storage.set(:local, key, text) { fail RenameRefusal.not_saved }
