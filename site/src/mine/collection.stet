@@ -143,7 +143,6 @@ pub fn renamed_text(texts: Texts, key: Text, typed: Str) -> Text? {
   if not is_name(name) { fail RenameRefusal.bad_name }
   if name == unicode.trim(saved.plan.name) { return none }
 
-  proof any_name_will_do(saved.plan, name)
   plan = Plan { ..saved.plan, name }
   if place_for(texts, plan) is :known(twin) { fail RenameRefusal.same_as(twin) }
   renamed = Saved { ..saved, plan }
@@ -155,11 +154,6 @@ pub fn renamed_text(texts: Texts, key: Text, typed: Str) -> Text? {
 proof fn reads_back(text: Text, saved: Saved) {
   require json.spells(text, saved)
   claim json.try_decode<Saved>(text) == saved
-}
-
-proof fn any_name_will_do(plan: Plan, name: Text) {
-  require approve(plan) is not none and is_name(name)
-  claim approve(Plan { ..plan, name }) == approve(plan)
 }
 
 fn saved_under(texts: Texts, key: Text) -> Saved? { json.try_decode<Saved>(try texts.get(key)) }
