@@ -45,3 +45,44 @@ README.md names or allows each of these, and each was seen.
 - Storage that's really full, blocked, or holds progress that's cut short. A page that's brought back by Back after another tab has renamed and played its park.
 - Double presses where a question's yes appears under the pointer, and Back while a question is open. Neither counted as a yes.
 - A renaming during a removal in another tab, three times. The park stayed removed.
+
+## 2027-01-09, second review, at 0935561
+
+Two more bugs, both small, and both seen in the built page in Chromium. The code is as it was at the first review, so that one's bugs still stand.
+
+### Bugs, worst first
+
+**3. A park that storage once refused is added again with no warning, and still isn't saved.**
+
+- Input: have two parks in My parks and Tea Lawn as the workshop's plan, and fill the rest of the site's storage. Press "Add to My parks", and dismiss the message that the park couldn't be saved. Make room by removing the other two parks. Go back to the workshop, press "Add to My parks" again, solve the park, and reload.
+- Right answer: the park is saved, since there's room now, or else the page says again that it isn't. README.md says: "If storage is full, an added park says so". Making room and trying again is what the message leads a player to do.
+- What it did: the second press went to the park with no message, and its progress was saved. After the reload, My parks said "There are no parks here yet". Adding it a third time did save it.
+- Opening the park's link twice in the same tab loses it in the same way.
+
+**4. Undo in one sign's field writes another sign's wording into it.**
+
+- Input: in Welcome Green, with nothing saved, select all of sign 1's wording and press Backspace. Choose sign 2, click in its field, and press Ctrl+Z.
+- Right answer: sign 2's field stays as it is, since nothing was done to it. At most, sign 1's wording comes back in sign 1's field.
+- What it did: sign 2's field became PROHIBIT LENGTHY WORDS ON EVERY SIGN ADJACENT SIGNS MUST NEVER USE THE LETTER E, and the inspector lost the thread at ADJACENT. That's saved as sign 2's draft, and is there after a reload. Sign 1's field stays blank.
+- It happens on a sign that's been solved too. What's on the boards doesn't change, so nothing is lost. The workshop didn't do it when another sign was chosen.
+- Likewise, clear the field, press "Back to what's on the sign", and press Ctrl+Z in the field: it has the wording twice.
+
+### For the owner to decide
+
+Each of these was seen.
+
+- **A list or range of letters that starts with A loses the A.** Punctuation doesn't count, so the A is taken for an article. NO A, E ON A RUBY BOARD is accepted on Tea Lawn's sign 2 as "no letter E", and opens the gates, though in English it bans two letters. In the workshop, NO WORDS STARTING WITH A-M ON BLUE SIGNS is read as "no words starting with M". NO B, E ON BLUE SIGNS is refused. Rule 7 doesn't list this.
+- **In a narrow window, choosing a sign in the workshop's picture can scroll "Remove sign" under the finger.** At 768 by 1024, with six signs, tap the upper right of sign 6, and tap there again 600 ms later. The sign is removed, with no question. It was seen at 390 by 844 too, and not with the taps 100 to 300 ms apart. It's one more reason for "Remove sign" to ask.
+- **A saved plan that can't be read is replaced by a blank one without a word,** as when its weather is changed to "rain". A saved park that can't be read does get a message. The plan's text stays in storage under another key, which the page never offers.
+- **A park that can't be read doesn't keep its number.** With No. 1 of three cut short, it's listed as No. 4, and then as No. 3 once the real No. 3 is removed. README.md says that each park keeps its number.
+- **A reload can land in another tab's park.** With Duck Pond in one tab, go to Moon Garden in a second, and reload the first. It shows Moon Garden. Nothing is lost.
+
+### Tried, with nothing else found
+
+- All eleven parks, solved with their passed wordings by tiles alone, starting from blank fields. Every word was on offer.
+- Double presses in fifteen other places on the desk, in the list, in the workshop and in their questions, at three sizes of window. No second press changed what's saved.
+- Words that are still being composed, as on a phone's keyboard, while another sign or an offer is pressed. Look-alike letters, soft hyphens, and the same wording twice.
+- Seventeen odd addresses, such as broken escapes, tracking queries and links with something stuck on the end. The page opened at each. At an address whose path is `//`, the first press of "Workshop" only goes to `/`.
+- A link that arrives while "Start over" or "Rename" is asking. The question closes, and isn't taken as a yes.
+- Progress in three earlier saved layouts, and progress that a full storage refused while another tab was open.
+- Pictures of all eleven on a phone, and of one in forced colors. 4,500 random clicks, keys, reloads and resizes, with no panic.
