@@ -1,0 +1,58 @@
+// "Remove sign" asks first, and a yes removes only the sign that was asked about.
+import test_tabs { css, open_tab, wait }
+import ../helpers { on_board, tab_to }
+import ../mine/steps { all_saved }
+import ./samples { open_workshop, tea_lawn, tea_lawn_with }
+
+with test_tabs
+
+test "a double click removes no sign, and a yes removes only the one that's named" {
+  set_time_limit(120s)
+  tab = open_workshop(tea_lawn)
+  tab.resize(1366, 768)
+  tab.click("Add a sign, top right")
+  tab.click("Add a sign, bottom left")
+  before = all_saved(tab)
+
+  // Asking where the button is takes the test to Chromium, where the second click may miss it.
+  expect tab.bounding_box("Remove sign").y < 768.0
+  tab.double_click("Remove sign")
+  wait(1s)
+  expect tab.count(css(".board")) == 4
+  tab.press("escape")
+  expect all_saved(tab) == before and tab.is_focused("Remove sign")
+
+  tab.press("enter")
+  expect tab.texts(css("dialog h2")) == ["Remove the bottom left sign?"]
+  tab_to(tab, "Remove it")
+  tab.press("enter")
+  expect tab.is_focused("Add a sign, bottom left")
+  for _ in 0..2 {
+    expect tab.count(css(".board")) == 3 and tab.is_visible("Sign 3, top right")
+    expect tab.is_checked("Path between signs 1 and 2")
+    for at, sign in tea_lawn.signs {
+      tab.click("Sign {at + 1}")
+      expect tab.value("Original wording") == sign.original
+      expect tab.value("Passed wording") == sign.passed
+    }
+
+    tab.reload()
+  }
+}
+
+test "a yes removes the sign that was asked about, though another tab has renumbered it" {
+  left = open_workshop(tea_lawn_with([:add_sign(:top_right), :add_sign(:bottom_left)]))
+  left.click("Sign 4, bottom left")
+  left.click("Remove sign")
+  expect left.count(css(".board")) == 4
+
+  right = open_tab("/?screen=workshop")
+  right.click("Add a sign, bottom middle")
+  right.click("Sign 3, top right")
+  right.click("Remove sign")
+  right.click("Remove it")
+  left.click("Remove it")
+  expect left.count(css(".board")) == 3 and left.is_visible("Sign 3, bottom middle")
+  expect on_board(left, 1) == tea_lawn.signs[0].original
+  expect on_board(left, 2) == tea_lawn.signs[1].original
+}
