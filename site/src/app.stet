@@ -15,6 +15,7 @@ import ./scene/scene { Scene }
 import ./screen
 import ./tour { Opening, ParkList, StartOver }
 import ./workshop/bench
+import ./workshop/plan { Plan }
 import ./workshop/workshop { Approval, ClearPlan, Grounds, Preview, SignBench }
 
 with Copier = BrowserCopier {}
@@ -25,6 +26,11 @@ claim before Progress.forget(_, _) { dialog.confirm returned true }
 // So are the plan in the workshop, and each of My parks.
 claim before bench.replace_plan(_) { dialog.confirm returned true }
 claim before shelf.remove(_) { dialog.confirm returned true }
+
+// So is each of the plan's signs, which no other change can take away.
+claim before Plan.apply(_, change) {
+  if change is :remove_sign(_) { dialog.confirm returned true }
+}
 
 // A window that's narrower than this has the park turned on its side.
 const phone_width = 620

@@ -78,6 +78,9 @@ pub fn Plan.apply(edit self, change: Change) {
   // Only the sign that a change is about can be lost or altered, however the others are renumbered.
   claim every sign in old @signs { change.is_about(sign.plot) or @signs.has(sign) }
 
+  // A sign only leaves its plot if the change is to remove it.
+  claim every sign in old @signs { @has_sign(sign.plot) or change == :remove_sign(sign.plot) }
+
   claim if change is :remove_sign(plot)
       and (old self).is_laid_out()
       and old @signs.size > fewest_signs {

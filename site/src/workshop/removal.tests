@@ -1,8 +1,10 @@
 // "Remove sign" asks first, and a yes removes only the sign that was asked about.
+import json
 import test_tabs { css, open_tab, wait }
 import ../helpers { on_board, tab_to }
 import ../mine/steps { all_saved }
-import ./samples { open_workshop, tea_lawn, tea_lawn_with }
+import ./plan { Change, Plan }
+import ./samples { open_workshop, tea_lawn, tea_lawn_with, workshop_key }
 
 with test_tabs
 
@@ -55,4 +57,44 @@ test "a yes removes the sign that was asked about, though another tab has renumb
   expect left.count(css(".board")) == 3 and left.is_visible("Sign 3, bottom middle")
   expect on_board(left, 1) == tea_lawn.signs[0].original
   expect on_board(left, 2) == tea_lawn.signs[1].original
+}
+
+// What another tab may do while this one asks about the top middle sign.
+const meddlings: List<List<Change>> = [
+  [],
+  [:name("Cake Walk"), :write(:top_left, :passed, "No Q")],
+  [:add_sign(:bottom_middle), :lay_path((:top_middle, :bottom_middle))],
+  [:add_sign(:bottom_left), :remove_sign(:top_left)],
+  [:remove_sign(:top_left)],
+  [:add_sign(:bottom_left), :remove_sign(:top_middle)],
+  [:remove_sign(:top_middle), :add_sign(:top_middle), :write(:top_middle, :original, "No Q")],
+]
+
+test "whatever another tab does meanwhile, only a yes removes a sign, and only that sign" {
+  set_time_limit(120s)
+  (meddling, is_heard) = (each(meddlings), each(true, false))
+  answer = each("Remove it", "Cancel", "Escape")
+  start: List<Change> = [:add_sign(:top_right), :lay_path((:top_middle, :top_right))]
+  tab = open_workshop(tea_lawn_with(start))
+  tab.click("Sign 2")
+  before = all_saved(tab)
+  tab.click("Remove sign")
+  expect all_saved(tab) == before
+
+  var plan = tea_lawn_with(start + meddling)
+  tab.store(:local, workshop_key, json.encode(plan), is_heard: is_heard)
+  asked = tea_lawn.signs[1]
+  can_go = plan.signs.has(asked) and plan.signs.size > 2
+  is_asking = tab.count(css("dialog")) == 1
+  expect is_asking == (can_go or not is_heard)
+  if is_asking {
+    if answer == "Escape" { tab.press("escape") } else { tab.click(answer) }
+  }
+
+  if can_go and answer == "Remove it" {
+    plan.signs.retain(sign => sign != asked)
+    plan.paths.retain(path => path.0 != asked.plot and path.1 != asked.plot)
+  }
+
+  expect json.decode<Plan>(tab.stored(:local, workshop_key) else "") == plan
 }
