@@ -30,6 +30,7 @@ test "a park can be built, added and removed by keyboard alone" {
   press_on(tab, "Add a sign, top right", "enter")
   expect tab.is_focused("Sign 3, top right")
   press_on(tab, "Remove sign", "enter")
+  press_on(tab, "Remove it", "enter")
   expect tab.is_focused("Add a sign, top right")
 
   for at, sign in tea_lawn.signs {

@@ -1,7 +1,7 @@
 // The workshop's state: its one plan, and which sign is being worked on.
 import storage
 import ./approval { review }
-import ./plan { Change, Plan, Plot, blank_plan }
+import ./plan { Change, Plan, PlannedSign, Plot, blank_plan }
 
 // It has a key of its own, so saving it can't touch a park or anyone's progress.
 live store = storage.slot("park-of-signs/workshop", blank_plan())
@@ -20,6 +20,14 @@ pub fn change(change: Change) {
   @store.change(it => {
     it = it.repaired()
     it.apply(change)
+  })
+}
+
+// Another tab may have put a different sign on its plot, and this one may not have heard yet.
+pub fn remove_sign(unwanted: PlannedSign) {
+  @store.change(it => {
+    it = it.repaired()
+    if it.can_spare(unwanted) { it.apply(:remove_sign(unwanted.plot)) }
   })
 }
 

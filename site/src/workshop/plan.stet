@@ -6,7 +6,7 @@ import ../layout { Color, Ground, Layout, Post }
 import ../puzzle { Weather }
 import ../vocabulary { split_words }
 
-pub const fewest_signs = 2
+const fewest_signs = 2
 
 // The plots are in reading order. Their columns and rows are those of the picture's grid.
 pub table Plot  | column: Int | row: Int | label: Str {
@@ -67,6 +67,11 @@ pub fn Plan.can_join(self, side: Side) -> Bool {
 }
 
 pub fn Plan.has_sign(self, plot: Plot) -> Bool { @signs.any(sign => sign.plot == plot) }
+
+// Whether this very sign is in the plan, and there are enough without it.
+pub fn Plan.can_spare(self, sign: PlannedSign) -> Bool {
+  @signs.has(sign) and @signs.size > fewest_signs
+}
 
 // The index of the sign on this plot, or of one that was put there.
 pub fn Plan.index_at(self, plot: Plot) -> Int { @signs.count(sign => Int(sign.plot) < Int(plot)) }

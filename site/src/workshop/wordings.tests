@@ -61,6 +61,7 @@ test "the plan is judged afresh when a paint, a sign or a path changes" {
   ]
 
   tab.click("Remove sign")
+  tab.click("Remove it")
   expect obstacles(tab) == []
 }
 

@@ -12,7 +12,7 @@ import ../tour { go_to }
 import ./approval { longest_name }
 import ./bench
 import ./obstacles { Obstacles }
-import ./plan { PlannedSign, Version, blank_plan, fewest_signs }
+import ./plan { PlannedSign, Version, blank_plan }
 import ./site_map { SiteMap }
 import ./wordings { WordingField }
 
@@ -79,8 +79,8 @@ pub view SignBench() {
       </h2>
       <button
         class="ghost small"
-        disabled={bench.plan.signs.size <= fewest_signs}
-        on.click={remove_sign(@planned)}
+        disabled={not bench.plan.can_spare(@planned)}
+        on.click={@removing = @planned}
       >
         <Icon name={icons.trash_2}/>
         "Remove sign"
@@ -104,9 +104,26 @@ pub view SignBench() {
   </section>
 }
 
-// The focus goes to the empty plot, so that a second press can't remove another sign.
-fn remove_sign(sign: PlannedSign) {
-  bench.change(:remove_sign(sign.plot))
+// The sign that an open question is about. The question goes if another tab changes that sign, or
+// leaves too few to spare it.
+var removing: PlannedSign? = none
+
+task confirm_removal {
+  restart on @removing, @removing.map(it => bench.plan.can_spare(it))
+
+  sign = @removing else return
+
+  // It's named by its plot, which stays the same when the signs are renumbered.
+  is_sure = bench.plan.can_spare(sign)
+    and await dialog.confirm(
+      "Remove the {sign.plot.label} sign?",
+      detail: "Its wordings and its paths will be lost.",
+      accept: "Remove it",
+      is_destructive: true,
+    )
+  @removing = none
+  if not is_sure { return }
+  bench.remove_sign(sign)
   bench.select_plot(bench.plan.signs[0].plot)
   Window.focus("plot-{sign.plot.name}")
 }

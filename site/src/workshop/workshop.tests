@@ -39,6 +39,7 @@ test "removing a sign removes its paths, and the others keep their wordings and 
   tab = open_workshop(tea_lawn_with([:add_sign(:bottom_middle)]))
   tab.click("Path between signs 2 and 3")
   tab.click("Remove sign")
+  tab.click("Remove it")
   expect tab.is_focused("Add a sign, top left") and tab.is_disabled("Remove sign")
   expect on_board(tab, 1) == "RED SIGNS MUST NOT USE THE LETTER E"
   expect tab.count(css(".footpath")) == 1 and tab.is_checked("Path between signs 1 and 2")
@@ -66,6 +67,7 @@ test "two tabs work on the one plan, even on a sign that the other removes" {
   left.type("Name", "Tea Garden")
   right.click("Sign 3, top right")
   right.click("Remove sign")
+  right.click("Remove it")
   expect right.value("Name") == "Tea Garden"
   expect left.texts(css("#bench h2")) == ["1 The top left sign"] and left.count(css(".board")) == 2
 }
