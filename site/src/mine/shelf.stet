@@ -35,6 +35,13 @@ fn read_again() {
 
 // Returns the park's key, whether or not it was here already.
 pub fn add(plan: Plan) -> Text {
+  // Storage has the park already, or takes it now, or else the player is told.
+  claim Storage.get(:local, result) returned some(_)
+    or toasts.show called
+    or any Storage.set(area, key, text) returned true {
+      area == :local and key == result and text is not none
+    }
+
   read_again()
   match place_for(@texts, plan) {
     :known(key) => key
