@@ -43,18 +43,23 @@ pub fn add(plan: Plan) -> Text {
     }
 
   read_again()
-  match place_for(@texts, plan) {
-    :known(key) => key
-    :fresh(key, text) => {
-      save(key, text)
-      key
-    }
+  (key, text) = match place_for(@texts, plan) {
+    :known(key) => (key, @texts[key])
+    :fresh(key, text) => (key, text)
   }
+
+  // A park that's listed already may be one that storage wouldn't take.
+  if Storage.get(:local, key) is none { save(key, text) }
+  key
 }
 
 fn save(key: Text, text: Text) {
   @texts[key] = text
-  if Storage.set(:local, key, text) { return }
+  if Storage.set(:local, key, text) {
+    _ = @unsaved.swap_remove(key)
+    return
+  }
+
   @unsaved[key] = text
   toasts.show(
     "This park couldn’t be saved, so it will be gone when this page is closed.",
