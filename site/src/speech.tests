@@ -1,9 +1,12 @@
+import random
 import ./catalog { puzzles }
 import ./ban { Feature }
 import ./draft { examine }
 import ./model/dictionary { counting, words_in }
 import ./model/inspector { meaning_of }
 import ./model/spelling { specimens }
+import ./model/wordings { babble }
+import ./vocabulary { field_text }
 
 // Sign 1 of Welcome Green bans the letter E on sign 2.
 fn verdict_on(text: Str) -> Text {
@@ -154,4 +157,50 @@ test "a quantifier that's out of place for another reason isn't said to have two
 test "an article that leaves a letter clear is let be" {
   what = each("an E", "a letter E", "a word with the fifth letter", "a word with second vowel")
   expect examine(puzzles[0].park, 0, "Red signs must avoid {what}").is_faithful()
+}
+
+// What may come between two words. The first have a comma, a semicolon, a hyphen or a dash in them.
+const listing_gaps: List<Text> = [
+  ",", ", ", " ; ", "-", " - ", "--", "‐", "‑", " – ", "—", "，", "、", "；", "\u{60c}", `", "`,
+  "','", "’ , ‘", "., ", "),(", ",\n", "\u{200b},\u{a0}", ", ' ",
+]
+
+const plain_gaps: List<Text> = [" ", ". ", ": ", "!", ` "`, "” ", "' '", " (", "…", "_", " \u{ad}"]
+
+test "a wording is refused as a list just when two single letters have such a mark between them" {
+  set_time_limit(120s)
+  park = puzzles[0].park
+  var dice = random.new(3), lists = 0
+  for _ in 0..2000 {
+    var words = babble(:order, edit dice)
+
+    // A letter of any kind may get another in front of it, which is most often A.
+    if words.find_where(word => word.size == 1) is some(at) {
+      for _ in 0..dice.below(3) { words.insert(at, ["a", "a", "a", "b", "é"][dice.below(5)]) }
+    }
+
+    var text = "", is_list = false
+    for at, word in words {
+      has_mark = dice.below(2) == 0
+      gaps = if has_mark { listing_gaps } else { plain_gaps }
+      text.add(gaps[dice.below(gaps.size)] + word.upper_ascii())
+      if has_mark and at > 0 and words[at - 1].char_count() == 1 and word.char_count() == 1 {
+        is_list = true
+      }
+    }
+
+    draft = examine(park, 0, text)
+    expect (text, verdict_on(text).contains("lists or ranges of letters")) == (text, is_list)
+    if is_list {
+      expect draft.verdict is :unreadable(_)
+      lists += 1
+    } else {
+      expect draft == examine(park, 0, words.join(" "))
+    }
+
+    // The page writes wordings back from their words, in the field, in storage and in links.
+    expect examine(park, 0, field_text(draft.words)) == draft
+  }
+
+  expect lists > 200
 }
