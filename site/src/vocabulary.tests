@@ -28,6 +28,11 @@ test "a mark that stands for a word isn't dropped" {
   expect split_words("nearby & red/blue + me") == ["nearby", "&", "red/blue", "+", "me"]
 }
 
+test "a list or a range of letters stays in one piece, with a mark between each two" {
+  expect split_words(`No "A", "E"; I, on A – M`) == ["no", "a,e;i", "on", "a–m"]
+  expect split_words("-A, an, A. E, 1-2, X-ray,") == ["a", "an", "a", "e", "1", "2", "x", "ray"]
+}
+
 test "a word that isn't English stays in one piece, so that it can be blamed" {
   expect split_words("don't café 42") == ["don't", "café", "42"]
 }

@@ -35,7 +35,7 @@ pub view Phrasebook() {
     <tabs.Panel id="chapters">
       match @tab {
         :sentences => <Examples chapter={:sentences}>
-          "These all give the same order. Neither capitals nor punctuation matter. A word can be swapped for a synonym, within the limits in the next two chapters, and isn’t offered where it would get a sentence refused."
+          "These all give the same order. Neither capitals nor punctuation matter, but a list or a range of letters, such as “A, E” or “A-M”, isn’t understood. A word can be swapped for a synonym, within the limits in the next two chapters, and isn’t offered where it would get a sentence refused."
         </Examples>
         :who => <Examples chapter={:who}>
           "Any description will do, so long as it picks out the same signs. An order about a subject has to keep that subject. "
