@@ -3,7 +3,9 @@ import test_tabs { css, open_blank_tab, open_tab }
 import ../catalog { puzzles }
 import ../helpers { gates, on_board, reword }
 import ../progress { Progress }
-import ../workshop/samples { obstacles, open_workshop, tea_lawn, tea_lawn_with, write_sign }
+import ../workshop/samples {
+  obstacles, open_workshop, tea_lawn, tea_lawn_with, three_signs, write_sign,
+}
 import ./steps { add_park, listed, press_for, solve_tea_lawn }
 
 with test_tabs
@@ -116,4 +118,31 @@ test "the desk says so when no order is meant for a sign" {
   expect not tab.has_text(css(".brief"), "no order at all")
   tab.click("Sign 3")
   expect tab.has_text(css(".brief"), "no order at all")
+}
+
+test "a lawful original is offered back until another lawful wording takes its place" {
+  (navy, cobalt, blue) = ("NO Q ON NAVY SIGNS", "NO Q ON COBALT SIGNS", "NO Q ON BLUE SIGNS")
+  tab = open_workshop(three_signs)
+  tab.click("Add to My parks")
+  solve_tea_lawn(tab)
+  tab.click("Sign 3")
+  expect gates(tab) == "OPEN" and not tab.is_visible("Back to my lawful wording")
+
+  tab.type("Wording", blue)
+  tab.reload()
+  tab.click("Sign 3")
+  expect gates(tab) == "CLOSED"
+  tab.click("Back to my lawful wording")
+  expect on_board(tab, 3) == navy and gates(tab) == "OPEN"
+
+  tab.type("Wording", cobalt)
+  tab.type("Wording", blue)
+  tab.click("Back to my lawful wording")
+  expect on_board(tab, 3) == cobalt
+
+  tab.click("Start this park over")
+  tab.click("Start over")
+  reword(tab, 3, blue)
+  tab.click("Back to my lawful wording")
+  expect on_board(tab, 3) == navy
 }

@@ -30,6 +30,17 @@ pub fn tea_lawn_with(changes: List<Change>) -> Plan {
   plan
 }
 
+// Sign 3's original is lawful as it stands.
+pub const three_signs = tea_lawn_with([
+  :name("Three Signs"),
+  :write(:top_middle, :passed, "NO E ON ANY RUBY BOARD"),
+  :add_sign(:top_right),
+  :paint(:top_right, :red),
+  :ground(:top_right, :flowers),
+  :write(:top_right, :original, "NO Q ON NAVY SIGNS"),
+  :write(:top_right, :passed, "NO Q ON COBALT SIGNS"),
+])
+
 // Plans that no use of the workshop leads to.
 pub fn misshapen_plans() -> List<Plan> {
   (first, second) = (tea_lawn.signs[0], tea_lawn.signs[1])
