@@ -128,6 +128,18 @@ pub proof fn no_wording_is_hidden(progress: Progress, puzzle: Puzzle, sign: Int)
   }
 }
 
+// A sign that's lawful has a solution to go back to, however it came to be so, and `write` never
+// leaves it without one.
+pub proof fn lawful_signs_have_a_way_back(progress: Progress, puzzle: Puzzle, sign: Int) {
+  require 0 <= sign < puzzle.park.size()
+
+  claim if progress.visit(puzzle) returns visit {
+    if progress.solution(puzzle, sign) returns solution {
+      if is_obedient(puzzle.park.orders, sign, visit.hung[sign]) { solution is not none }
+    }
+  }
+}
+
 pub fn Progress.write(edit self, puzzle: Puzzle, sign: Int, text: Str) {
   require 0 <= sign < puzzle.park.size()
   claim differ_only_in(puzzle.key, self, old self)
