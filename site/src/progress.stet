@@ -46,7 +46,7 @@ fn Progress.saved_text(self, puzzle: Puzzle, sign: Int) -> Text {
   @wordings.get(puzzle.key)?.get(sign) else ""
 }
 
-// What the sign said when it was last lawful.
+// What the sign said when it was last lawful, which may have been at the start.
 pub fn Progress.solution(self, puzzle: Puzzle, sign: Int) -> Wording? {
   require 0 <= sign < puzzle.park.size()
   claim if result is some(words) {
@@ -54,7 +54,13 @@ pub fn Progress.solution(self, puzzle: Puzzle, sign: Int) -> Wording? {
   }
 
   if if_lawful(puzzle.park, sign, @saved_text(puzzle, sign)) is some(words) { return words }
-  if_lawful(puzzle.park, sign, try @taken_down.get((puzzle.key, sign)))
+  if @taken_down.get((puzzle.key, sign)) is some(text)
+      and if_lawful(puzzle.park, sign, text) is some(words) {
+    return words
+  }
+
+  original = puzzle.park.originals[sign]
+  if inspect(puzzle.park.orders, sign, original).is_empty() { original } else { none }
 }
 
 fn if_lawful(park: Park, sign: Int, text: Str) -> Wording? {
