@@ -3,6 +3,7 @@ import icons { Icon }
 import ../game
 import ../phrasebook/phrasebook { PhrasebookLink }
 import ../speech { as_written, verdict_text }
+import ../undo { undo_steps }
 import ../vocabulary { longest_wording, split_words }
 import ./brief { Brief }
 import ./findings { Citations, Remark }
@@ -12,11 +13,13 @@ import ./tiles { Tiles }
 // The children go under the inspector's remark, where they're seen without moving the field.
 pub view Desk(children: view()) {
   live park = game.puzzle.park
+  live undo = undo_steps("wording", game.sign, game.text)
 
   <section id="desk" tabindex="-1" aria-label="The sign that you’re rewording">
     <Brief park={@park} sign={game.sign}/>
     <textarea
       id="wording"
+      key={@undo.key}
       aria-label="Wording"
       rows="2"
       maxlength={longest_wording}
@@ -24,7 +27,10 @@ pub view Desk(children: view()) {
       autocomplete="off"
       autocapitalize="off"
       value={game.text}
-      on.input={game.write(value)}
+      on.input={
+        @undo.note_typing(value)
+        game.write(value)
+      }
       on.keydown.enter.prevent={if game.draft.verdict == :lawful { go_to_next_sign() }}
     ></textarea>
     <Tiles

@@ -8,6 +8,9 @@ live store = storage.slot("park-of-signs/workshop", blank_plan())
 
 var chosen = Plot.top_left
 
+// This tells one plan's fields from the next one's, so that undo can't carry a text across.
+pub var times_replaced = 0
+
 pub live plan = @store.value.repaired()
 pub live findings = review(@plan)
 
@@ -33,5 +36,6 @@ pub fn remove_sign(unwanted: PlannedSign) {
 
 pub fn replace_plan(new_plan: Plan) {
   @chosen = :top_left
+  @times_replaced += 1
   @store.set(new_plan.repaired())
 }

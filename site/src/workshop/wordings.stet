@@ -1,6 +1,7 @@
 // One of the chosen sign's two wordings, with the desk's tiles and findings.
 import ../desk/findings { Citations, Remark }
 import ../desk/tiles { Tiles }
+import ../undo { undo_steps }
 import ../vocabulary { field_text, longest_wording }
 import ./bench
 import ./plan { Version }
@@ -17,6 +18,7 @@ pub view WordingField(version: Version) {
   }
 
   live id_suffix: HtmlName = if @is_original { "-original" } else { "-passed" }
+  live undo = undo_steps("wording{@id_suffix}", bench.times_replaced, @text)
 
   fn write(new_text: Text) { bench.change(:write(@planned.plot, version, new_text)) }
 
@@ -24,13 +26,18 @@ pub view WordingField(version: Version) {
     <label>
       if @is_original { "Original wording" } else { "Passed wording" }
       <textarea
+        id="wording{@id_suffix}"
+        key={@undo.key}
         rows="2"
         maxlength={longest_wording}
         spellcheck="false"
         autocomplete="off"
         autocapitalize="off"
         value={@text}
-        on.input={write(value)}
+        on.input={
+          @undo.note_typing(value)
+          write(value)
+        }
         on.keydown.enter={event.prevent_default()}
       ></textarea>
     </label>

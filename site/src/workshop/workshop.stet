@@ -9,6 +9,7 @@ import ../scene/faces { Face }
 import ../scene/geometry { Frame }
 import ../scene/scene { Scene }
 import ../tour { go_to }
+import ../undo { undo_steps }
 import ./approval { longest_name }
 import ./bench
 import ./obstacles { Obstacles }
@@ -17,15 +18,22 @@ import ./site_map { SiteMap }
 import ./wordings { WordingField }
 
 pub view Grounds() {
+  live undo = undo_steps("plan-name", bench.times_replaced, bench.plan.name)
+
   <section id="grounds" class="sheet" aria-label="The plan">
     <div class="stack">
       <label>
         "Name"
         <input
+          id="plan-name"
+          key={@undo.key}
           autocomplete="off"
           placeholder="Up to {longest_name} characters"
           value={bench.plan.name}
-          on.input={bench.change(:name(value))}
+          on.input={
+            @undo.note_typing(value)
+            bench.change(:name(value))
+          }
         />
       </label>
       <label>
