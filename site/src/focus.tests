@@ -1,27 +1,20 @@
 // A player who has only a keyboard must never lose their place.
-import test_tabs { BrowserTab, css, open_blank_tab, open_tab }
-import ./helpers { on_board, tab_to }
+import test_tabs { BrowserTab, css, open_tab }
+import ./helpers { fill_in, in_chromium, on_board, open_with_progress, press_on }
 
 with test_tabs
 
 test "after starting over, the park's first sign has the focus" {
   set_time_limit(120s)
-  tab = open_tab("/")
-
-  // This takes the test to Chromium, whose own dialog also moves the focus as it closes.
-  tab.set_reduced_motion(true)
-  tab_to(tab, "Sign 2")
-  tab.press("enter")
-  tab_to(tab, "Wording")
-  tab.type("Wording", "Ban long words on any sign")
-  tab_to(tab, "Start this park over")
-  tab.press("enter")
+  tab = in_chromium(open_tab("/"))
+  press_on(tab, "Sign 2", "enter")
+  fill_in(tab, "Wording", "Ban long words on any sign")
+  press_on(tab, "Start this park over", "enter")
   tab.press("escape")
   expect tab.is_focused("Start this park over")
 
   tab.press("enter")
-  tab_to(tab, "Start over")
-  tab.press("enter")
+  press_on(tab, "Start over", "enter")
   expect on_board(tab, 2) == "PROHIBIT LENGTHY WORDS ON EVERY SIGN"
   expect tab.is_focused("Sign 1")
 }
@@ -30,7 +23,6 @@ test "after starting over, the park's first sign has the focus" {
 type Situation = one_sign_done | all_done | gone_astray | swapping
 
 fn open_in(situation: Situation, browser: Str) -> BrowserTab {
-  tab = open_blank_tab(browser: browser)
   saved = match situation {
     :one_sign_done | :swapping => `{"wordings": {"Welcome Green": ["no e on red signs"]}}`
     :all_done => `{"wordings": {"Welcome Green": ["no e on red signs", `
@@ -40,8 +32,7 @@ fn open_in(situation: Situation, browser: Str) -> BrowserTab {
       + `"drafts": [[["Welcome Green", 0], "red signs must"]]}`
   }
 
-  tab.store(:local, "park-of-signs", saved)
-  tab.visit("/")
+  tab = open_with_progress(saved, browser: browser)
   if situation == :swapping {
     tab.click("Change red")
     tab.click("Hint")

@@ -1,6 +1,8 @@
-import test_tabs { css, open_blank_tab, open_tab }
+import test_tabs { css, open_tab }
 import ./catalog { puzzles }
-import ./helpers { gates, on_board, reword, solve_first_park }
+import ./helpers {
+  gates, on_board, open_with_progress, progress_key, reword, solve_first_park, start_park_over,
+}
 
 with test_tabs
 
@@ -39,8 +41,7 @@ test "starting over asks first, and only clears the one park" {
   tab.press("escape")
   expect gates(tab) == "OPEN"
 
-  tab.click("Start this park over")
-  tab.click("Start over")
+  start_park_over(tab)
   expect gates(tab) == "CLOSED" and on_board(tab, 1) == first_original
   expect tab.value("Wording").starts_with("adjacent")
   tab.click("Duck Pond")
@@ -68,9 +69,7 @@ test "saved wordings that cheat or are damaged don't reach the signs" {
     `{"last_park": "Atlantis", "wordings": {"Welcome Green": []}}`,
     `{"wordings": 7`,
   )
-  tab = open_blank_tab()
-  tab.store(:local, "park-of-signs", saved)
-  tab.visit("/")
+  tab = open_with_progress(saved)
   expect on_board(tab, 1) == first_original and gates(tab) == "CLOSED"
 }
 
@@ -113,12 +112,10 @@ test "pressing and typing at random never breaks the page" {
 
 // A later version may know more words, while a tab of this one is still open.
 test "rewording one sign doesn't erase a saved wording of another that can't be read here" {
-  tab = open_blank_tab()
-  tab.store(:local, "park-of-signs", `{"wordings": {"Welcome Green": ["no e on cherry signs"]}}`)
-  tab.visit("/")
+  tab = open_with_progress(`{"wordings": {"Welcome Green": ["no e on cherry signs"]}}`)
   reword(tab, 2, "Ban long words on any sign")
   expect on_board(tab, 1) == first_original
-  expect (tab.stored(:local, "park-of-signs") else "").contains("no e on cherry signs")
+  expect (tab.stored(:local, progress_key) else "").contains("no e on cherry signs")
 }
 
 test "trying another wording on a lawful sign doesn't lose the lawful one" {
@@ -128,7 +125,7 @@ test "trying another wording on a lawful sign doesn't lose the lawful one" {
   // This is the wrong order, but as it's typed its first six words go up on the sign.
   reword(tab, 1, "No letter E on red signs in the pond")
   expect on_board(tab, 1) == "NO LETTER E ON RED SIGNS" and gates(tab) == "CLOSED"
-  expect (tab.stored(:local, "park-of-signs") else "").contains("no e on red signs")
+  expect (tab.stored(:local, progress_key) else "").contains("no e on red signs")
 
   if each(false, true) { tab.reload() }
   tab.click("Back to my lawful wording")
@@ -145,8 +142,7 @@ test "a lawful wording is only offered back on its own sign, and not after start
   tab.click("Sign 1")
   expect not tab.is_visible("Back to my lawful wording")
 
-  tab.click("Start this park over")
-  tab.click("Start over")
+  start_park_over(tab)
   tab.click("Sign 2")
   expect not tab.is_visible("Back to my lawful wording")
 }
@@ -180,14 +176,10 @@ test "two tabs that draft the same sign each keep their own, and the later one i
 }
 
 test "a saved draft or solution that cheats isn't taken at its word" {
-  tab = open_blank_tab()
-  tab.store(
-    :local,
-    "park-of-signs",
+  tab = open_with_progress(
     `{"drafts": [[["Welcome Green", 0], "No E on red signs"], [["Welcome Green", 1], "Ban"]],`
-      + `"taken_down": [[["Welcome Green", 0], "No letter E on red signs"]]}`,
+      + `"taken_down": [[["Welcome Green", 0], "No letter E on red signs"]]}`
   )
-  tab.visit("/")
   expect tab.value("Wording").starts_with("adjacent") and on_board(tab, 1) == first_original
   expect not tab.is_visible("Back to my lawful wording")
   tab.click("Sign 2")

@@ -1,19 +1,13 @@
-// The browser's own undo, in the fields that the page also fills.
+// The browser's own undo, in the fields that the page also fills. Only Chromium has it.
 import json
 import test_tabs { BrowserTab, css, open_tab }
-import ./helpers { reword }
-import ./workshop/samples { open_workshop, tea_lawn_with, workshop_key }
+import ./helpers { in_chromium, open_workshop, progress_key, reword, start_park_over, workshop_key }
+import ./workshop/samples { tea_lawn_with }
 
 with test_tabs
 
 const first = "adjacent signs must never use the letter e "
 const second = "prohibit lengthy words on every sign "
-
-// The setting takes a test to Chromium, whose undo is what's being tried.
-fn in_chromium(tab: BrowserTab) -> BrowserTab {
-  tab.set_reduced_motion(true)
-  tab
-}
 
 fn clear(tab: BrowserTab, field: Str) {
   tab.press_in(field, "ctrl+a")
@@ -75,7 +69,7 @@ fn try_filling(tab: BrowserTab, field: Str, is_same_sign: Bool, fill: fn()) {
   expect_undo_to_give(tab, field, if is_same_sign { [earlier, "", filled] } else { [filled] })
 }
 
-fn open_with_progress() -> BrowserTab {
+fn open_after_some_play() -> BrowserTab {
   tab = in_chromium(open_tab("/"))
   reword(tab, 3, "")
   reword(tab, 1, "No E on red signs")
@@ -88,7 +82,7 @@ type DeskFilling = other_sign | blank_sign | other_park | offer | lawful_wording
 
 test "however the desk fills its field, undo only gives that sign's own texts" {
   set_time_limit(180s)
-  (tab, filling) = (open_with_progress(), each(DeskFilling.all))
+  (tab, filling) = (open_after_some_play(), each(DeskFilling.all))
   is_same_sign = filling is :offer | :lawful_wording | :start_over
   try_filling(tab, "Wording", is_same_sign, () => match filling {
     :other_sign => tab.click("Sign 2")
@@ -96,10 +90,7 @@ test "however the desk fills its field, undo only gives that sign's own texts" {
     :other_park => tab.click("Duck Pond")
     :offer => tab.click(css(".offer", text: "no"))
     :lawful_wording => tab.click("Back to my lawful wording")
-    :start_over => {
-      tab.click("Start this park over")
-      tab.click("Start over")
-    }
+    :start_over => start_park_over(tab)
   })
 }
 
@@ -111,7 +102,7 @@ test "a field that's filled while it has the focus keeps it, and goes on from th
     tab.press("enter")
     second
   } else {
-    tab.store(:local, "park-of-signs", `{"wordings": {"Welcome Green": ["no e on ruby signs"]}}`)
+    tab.store(:local, progress_key, `{"wordings": {"Welcome Green": ["no e on ruby signs"]}}`)
     "no e on ruby signs "
   }
 

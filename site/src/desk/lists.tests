@@ -1,7 +1,7 @@
 // A list or a range of letters is refused, at the desk and in the workshop.
 import test_tabs { css }
-import ../helpers { gates, on_board, reword }
-import ../workshop/samples { obstacles, open_workshop, tea_lawn }
+import ../helpers { gates, obstacles, on_board, open_workshop, reword }
+import ../workshop/samples { tea_lawn }
 
 with test_tabs
 

@@ -1,6 +1,6 @@
 // Sentences that are refused because a reader wouldn't take them as the inspector does.
-import test_tabs { BrowserTab, css, open_blank_tab, open_tab }
-import ../helpers { gates, on_board, reword, tray }
+import test_tabs { BrowserTab, css, open_tab }
+import ../helpers { gates, on_board, open_with_progress, reword, tray }
 
 with test_tabs
 
@@ -50,9 +50,7 @@ const solved_terrace = `{"last_park":"Topiary Terrace","wordings":{"Topiary Terr
   + `"every yellow sign should skip initial e"]},"taken_down":[],"drafts":[]}`
 
 test "a park that was solved with THE SIGN shuts, until that's mended on the desk" {
-  tab = open_blank_tab()
-  tab.store(:local, "park-of-signs", solved_terrace)
-  tab.visit("/")
+  tab = open_with_progress(solved_terrace)
   for _ in 0..2 {
     expect on_board(tab, 1) == "NO WORDS ENDING IN S ON ANY SIGN" and gates(tab) == "CLOSED"
     expect tab.value("Wording") == "the sign must omit final rune past r"

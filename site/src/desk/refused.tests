@@ -1,6 +1,6 @@
 // What becomes of a wording that another version of the page saved, and that this one refuses.
-import test_tabs { BrowserTab, css, open_blank_tab }
-import ../helpers { on_board }
+import test_tabs { BrowserTab, css }
+import ../helpers { on_board, open_with_progress }
 
 with test_tabs
 
@@ -11,12 +11,7 @@ const refused = "no e on cherry signs"
 const hung = `"wordings": {"Welcome Green": ["no e on cherry signs"]}`
 const drafted = `"drafts": [[["Welcome Green", 0], "Ban E"]]`
 
-fn open_with(parts: [Str]) -> BrowserTab {
-  tab = open_blank_tab()
-  tab.store(:local, "park-of-signs", "\{{parts.join(", ")}}")
-  tab.visit("/")
-  tab
-}
+fn open_with(parts: [Str]) -> BrowserTab { open_with_progress("\{{parts.join(", ")}}") }
 
 test "a refused wording comes down, and waits on the desk unless there's a draft already" {
   tab = open_with([hung])

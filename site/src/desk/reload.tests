@@ -2,6 +2,7 @@
 import random
 import test_tabs { BrowserTab, open_tab }
 import ../catalog { puzzles }
+import ../helpers { start_park_over }
 import ../vocabulary { split_words }
 
 with test_tabs
@@ -42,8 +43,7 @@ test "every field keeps what was written in it, until its park is started over" 
         tab = open_tab("/")
       }
       2 if not tab.is_disabled("Start this park over") => {
-        tab.click("Start this park over")
-        tab.click("Start over")
+        start_park_over(tab)
         expected[park] = puzzles[park].park.originals
       }
       else => {

@@ -1,17 +1,18 @@
 import test_tabs { css, open_blank_tab, open_tab }
 import ../catalog { puzzles }
-import ../helpers { gates, on_board, reword, solve_first_park }
-import ../workshop/samples { obstacles, tea_lawn, tea_lawn_with }
+import ../helpers {
+  add_park, all_saved, gates, listed, obstacles, on_board, press_for, progress_key, remove_park,
+  reword, solve_first_park, solve_park, solve_tea_lawn, start_park_over, tamper,
+}
+import ../workshop/samples { tea_lawn, tea_lawn_with }
 import ./collection { key_prefix }
-import ./steps { add_park, all_saved, listed, press_for, remove_park, solve_tea_lawn, tamper }
 
 with test_tabs
 
 test "parks that share a name are told apart, and nothing done to one changes another" {
   set_time_limit(120s)
   tab = open_tab("/")
-  tab.click("Duck Pond")
-  for sign, words in puzzles[1].park.passed { reword(tab, sign + 1, words.join(" ")) }
+  solve_park(tab, puzzles[1])
   add_park(tab, tea_lawn_with([:name("Duck Pond")]))
   add_park(tab, tea_lawn_with([:name("Duck Pond"), :weather(:night)]))
   first = "Duck Pond No. 1: 2 signs · morning · gates"
@@ -25,8 +26,7 @@ test "parks that share a name are told apart, and nothing done to one changes an
   expect listed(tab) == ["{first} open", second]
 
   press_for(tab, 1, "Play")
-  tab.click("Start this park over")
-  tab.click("Start over")
+  start_park_over(tab)
   expect listed(tab) == ["{first} shut", second] and tab.texts(css("nav .open")) == ["2"]
 
   remove_park(tab, 1)
@@ -49,7 +49,7 @@ test "removing a park needs a yes, and takes its wordings and drafts with it" {
 
   remove_park(tab, 1)
   expect tab.is_focused(css("#my-parks-name")) and listed(tab) == []
-  expect not (tab.stored(:local, "park-of-signs") else "").contains("cobalt")
+  expect not (tab.stored(:local, progress_key) else "").contains("cobalt")
   add_park(tab, tea_lawn)
   tab.click("Sign 2")
   expect gates(tab) == "CLOSED" and tab.value("Wording") == "red signs must not use the letter e "

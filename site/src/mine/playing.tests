@@ -1,12 +1,12 @@
 import json
-import test_tabs { css, open_blank_tab, open_tab }
+import test_tabs { css, open_tab }
 import ../catalog { puzzles }
-import ../helpers { gates, on_board, reword }
-import ../progress { Progress }
-import ../workshop/samples {
-  obstacles, open_workshop, tea_lawn, tea_lawn_with, three_signs, write_sign,
+import ../helpers {
+  add_park, gates, listed, obstacles, on_board, open_with_progress, open_workshop, press_for,
+  reword, solve_tea_lawn, start_park_over, write_sign,
 }
-import ./steps { add_park, listed, press_for, solve_tea_lawn }
+import ../progress { Progress }
+import ../workshop/samples { tea_lawn, tea_lawn_with, three_signs }
 
 with test_tabs
 
@@ -66,9 +66,7 @@ test "the next park, and every park being open, concern only the eleven" {
   are_all_open = each(false, true)
   solved = if are_all_open { puzzles[..] } else { puzzles[..1] }
   wordings = Map.of(solved, it => (it.name, it.park.passed.map(words => words.join(" "))))
-  tab = open_blank_tab()
-  tab.store(:local, "park-of-signs", json.encode(Progress { wordings }))
-  tab.visit("/")
+  tab = open_with_progress(json.encode(Progress { wordings }))
   add_park(tab, tea_lawn)
   tab.click("Welcome Green")
   expect tab.is_visible("Every park is open!") == are_all_open
@@ -140,8 +138,7 @@ test "a lawful original is offered back until another lawful wording takes its p
   tab.click("Back to my lawful wording")
   expect on_board(tab, 3) == cobalt
 
-  tab.click("Start this park over")
-  tab.click("Start over")
+  start_park_over(tab)
   reword(tab, 3, blue)
   tab.click("Back to my lawful wording")
   expect on_board(tab, 3) == navy

@@ -1,12 +1,11 @@
-import json
 import test_tabs { BrowserTab, css, in_row, open_tab }
 import ../catalog { puzzles }
-import ../helpers { gates, on_board, reword }
-import ../workshop/samples { tea_lawn_with, workshop_key }
-import ./link { read_link }
-import ./steps {
-  add_park, all_saved, copy_link, listed, press_for, rename_park, saved_key, solve_tea_lawn, tamper,
+import ../helpers {
+  add_park, all_saved, copy_link, gates, listed, on_board, press_for, rename_park, reword,
+  saved_key, solve_park, solve_tea_lawn, tamper,
 }
+import ../workshop/samples { tea_lawn_with }
+import ./link { read_link }
 
 with test_tabs
 
@@ -93,8 +92,7 @@ test "a renamed park's link has its new name, and leads back to it" {
 test "a park can take the name of one of the eleven, and is copied to the workshop under it" {
   set_time_limit(120s)
   tab = open_tea_lawn()
-  tab.click("Duck Pond")
-  for sign, words in puzzles[1].park.passed { reword(tab, sign + 1, words.join(" ")) }
+  solve_park(tab, puzzles[1])
   expect not tab.is_visible("Rename")
   rename_park(tab, 1, "Duck Pond")
   expect listed(tab) == ["Duck Pond No. 1: 2 signs · night · gates shut"]
@@ -136,7 +134,8 @@ test "a name that would list one park twice is refused, and can be corrected" {
 test "a name that can't be saved is refused, until there's room" {
   tab = open_tab("/")
   is_park_saved = each(true, false)
-  if is_park_saved { add_park(tab, at_night) } else { add_unsaved(tab) }
+  tab.set_storage_full(not is_park_saved)
+  add_park(tab, at_night)
   tab.set_storage_full(true)
   rename_park(tab, 1, "A Longer Name")
   expect tab.has_text(css("dialog [role=alert]"), "couldn’t save the new name")
@@ -146,13 +145,6 @@ test "a name that can't be saved is refused, until there's room" {
   tab.click("Rename park")
   tab.reload()
   expect listed(tab) == ["A Longer Name No. 1: 2 signs · night · gates shut"]
-}
-
-fn add_unsaved(tab: BrowserTab) {
-  tab.store(:local, workshop_key, json.encode(at_night))
-  tab.click("Workshop")
-  tab.set_storage_full(true)
-  tab.click("Add to My parks")
 }
 
 test "a tab that missed a park's removal or damage doesn't bring it back by renaming it" {

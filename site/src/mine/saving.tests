@@ -1,9 +1,9 @@
 // Adding a park while storage is full, and again once there's room.
 import test_tabs { BrowserTab, css, in_row, open_tab }
+import ../helpers { add_park, listed, remove_park, solve_tea_lawn }
 import ../workshop/plan { Plan }
 import ../workshop/samples { tea_lawn, tea_lawn_with }
 import ./link { write_link }
-import ./steps { add_park, listed, remove_park, solve_tea_lawn }
 
 with test_tabs
 

@@ -1,8 +1,10 @@
 import test_tabs { css, open_tab }
-import ../helpers { gates, on_board, reword }
+import ../helpers {
+  add_park, all_saved, copy_link, gates, listed, on_board, remove_park, rename_park, reword,
+  solve_tea_lawn,
+}
 import ../workshop/samples { misshapen_plans, tea_lawn, tea_lawn_with }
 import ./link { write_link }
-import ./steps { add_park, all_saved, copy_link, listed, remove_park, rename_park, solve_tea_lawn }
 
 with test_tabs
 

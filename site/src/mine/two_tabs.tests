@@ -1,10 +1,11 @@
 // Two tabs take turns at random, beside a plain list of the parks and what's on their first signs.
 import random
 import test_tabs { BrowserTab, css, open_tab }
-import ../helpers { on_board }
+import ../helpers {
+  add_park, listed, on_board, press_for, remove_park, rename_park, start_park_over,
+}
 import ../puzzle { Weather }
 import ../workshop/samples { tea_lawn, tea_lawn_with }
-import ./steps { add_park, listed, press_for, remove_park, rename_park }
 
 with test_tabs
 
@@ -45,8 +46,7 @@ test "nothing that's done to one park, or in the workshop, loses another or its 
       press_for(tab, parks[at].number, "Play")
       expect on_board(tab, 1) == parks[at].wording
       if step == 4 and parks[at].wording != original {
-        tab.click("Start this park over")
-        tab.click("Start over")
+        start_park_over(tab)
         parks[at].wording = original
       } else {
         parks[at].wording = wordings[dice.below(wordings.size)]

@@ -1,4 +1,5 @@
 import test_tabs { BrowserTab, css, open_tab, wait }
+import ../helpers { in_chromium }
 
 with test_tabs
 
@@ -41,8 +42,7 @@ fn covered_words(tab: BrowserTab) -> List<Text> {
 
 test "in a real browser, tape lies over the words that offend, and falls off the others" {
   set_time_limit(120s)
-  tab = open_tab("/")
-  tab.set_reduced_motion(true)
+  tab = in_chromium(open_tab("/"))
   expect covered_words(tab) == ["ADJACENT", "LETTER"]
   tab.type("Wording", "No letter E on red signs")
   expect covered_words(tab) == ["LETTER"]

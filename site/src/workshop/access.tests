@@ -1,28 +1,17 @@
 // The workshop and My parks, by keyboard alone and on a phone.
-import test_tabs { BrowserTab, css, open_blank_tab, open_tab, wait }
-import ../helpers { gates, tab_to }
-import ../mine/steps { add_park, listed, solve_tea_lawn }
+import test_tabs { css, open_tab, wait }
+import ../helpers {
+  add_park, fill_in, gates, in_chromium, listed, obstacles, open_on_phone, open_workshop, press_on,
+  solve_tea_lawn,
+}
 import ./plan { Change, Plot, sides }
-import ./samples { obstacles, open_workshop, tea_lawn, tea_lawn_with }
+import ./samples { tea_lawn, tea_lawn_with }
 
 with test_tabs
 
-fn press_on(tab: BrowserTab, target: Str, key: Str) {
-  tab_to(tab, target)
-  tab.press(key)
-}
-
-fn fill_in(tab: BrowserTab, target: Str, text: Str) {
-  tab_to(tab, target)
-  tab.type(target, text)
-}
-
 test "a park can be built, added and removed by keyboard alone" {
   set_time_limit(180s)
-  tab = open_tab("/")
-
-  // This takes the test to Chromium, whose own dialog also moves the focus as it closes.
-  tab.set_reduced_motion(true)
+  tab = in_chromium(open_tab("/"))
   press_on(tab, "Workshop", "enter")
   fill_in(tab, "Name", "Tea Lawn")
   press_on(tab, "Weather", "down")
@@ -72,10 +61,7 @@ test "a park can be given the widest name by keyboard alone, and the list still 
 
 test "on a phone, a park can be renamed by touch" {
   set_time_limit(120s)
-  tab = open_blank_tab()
-  tab.add_touch_screen()
-  tab.resize(360, 700)
-  tab.visit("/")
+  tab = open_on_phone("/")
   add_park(tab, tea_lawn)
   tab.tap("My parks")
   tab.tap("Rename")
@@ -111,10 +97,7 @@ test "the largest park, with the widest name, fits a small phone and a narrow wi
 
 test "on a phone, pressing a sign in the picture brings up its paint and its wording" {
   set_time_limit(120s)
-  tab = open_blank_tab()
-  tab.add_touch_screen()
-  tab.resize(360, 700)
-  tab.visit("/?screen=workshop")
+  tab = open_on_phone("/?screen=workshop")
   tab.tap("Sign 2")
   wait(1s)
   for field in [tab.bounding_box("Paint"), tab.bounding_box("Original wording")] {

@@ -1,10 +1,9 @@
 // "Remove sign" asks first, and a yes removes only the sign that was asked about.
 import json
 import test_tabs { css, open_tab, wait }
-import ../helpers { on_board, tab_to }
-import ../mine/steps { all_saved }
+import ../helpers { all_saved, on_board, open_workshop, press_on, workshop_key }
 import ./plan { Change, Plan }
-import ./samples { open_workshop, tea_lawn, tea_lawn_with, workshop_key }
+import ./samples { tea_lawn, tea_lawn_with }
 
 with test_tabs
 
@@ -26,8 +25,7 @@ test "a double click removes no sign, and a yes removes only the one that's name
 
   tab.press("enter")
   expect tab.texts(css("dialog h2")) == ["Remove the bottom left sign?"]
-  tab_to(tab, "Remove it")
-  tab.press("enter")
+  press_on(tab, "Remove it", "enter")
   expect tab.is_focused("Add a sign, bottom left")
   for _ in 0..2 {
     expect tab.count(css(".board")) == 3 and tab.is_visible("Sign 3, top right")

@@ -1,5 +1,4 @@
-import json
-import test_tabs { BrowserTab, css, open_blank_tab }
+// Plans that tests share.
 import ./plan { Change, Plan, PlannedSign }
 
 pub const tea_lawn = Plan {
@@ -63,28 +62,4 @@ pub fn misshapen_plans() -> List<Plan> {
       paths: [(:top_left, :bottom_middle)],
     },
   ]
-}
-
-pub const workshop_key = "park-of-signs/workshop"
-
-// Opens the workshop with this plan in it.
-pub fn open_workshop(plan: Plan) -> BrowserTab {
-  tab = open_blank_tab()
-  tab.store(:local, workshop_key, json.encode(plan))
-  tab.visit("/?screen=workshop")
-  tab
-}
-
-pub fn write_sign(tab: BrowserTab, number: Int, original: Str, passed: Str) {
-  tab.click("Sign {number}")
-  tab.type("Original wording", original)
-  tab.type("Passed wording", passed)
-}
-
-// The obstacles that the workshop lists. It has to call the plan approved just when there are none.
-pub fn obstacles(tab: BrowserTab) -> List<Text> {
-  listed = tab.texts(css("#approval li"))
-  expect tab.texts(css("#approval h2"))
-    == [if listed.is_empty() { "Approved" } else { "Not approved yet" }]
-  listed
 }

@@ -1,7 +1,7 @@
 import test_tabs { css }
-import ../helpers { gates, on_board }
+import ../helpers { gates, obstacles, on_board, open_workshop, write_sign }
 import ./plan { blank_plan }
-import ./samples { obstacles, open_workshop, tea_lawn, write_sign }
+import ./samples { tea_lawn }
 
 with test_tabs
 

@@ -1,6 +1,6 @@
 import test_tabs { css, open_tab, role }
-import ../helpers { gates, on_board }
-import ./samples { misshapen_plans, open_workshop, tea_lawn, tea_lawn_with, workshop_key }
+import ../helpers { gates, on_board, open_workshop, workshop_key }
+import ./samples { misshapen_plans, tea_lawn, tea_lawn_with }
 
 with test_tabs
 
