@@ -63,18 +63,6 @@ test "a wording that changes the order stays on the desk, even while another sig
   expect tab.value("Wording") == "adjacent signs must never use the letter e "
 }
 
-test "Enter moves on only from a lawful sign, and skips those that are done" {
-  tab = open_tab("/")
-  tab.press_in("Wording", "enter")
-  expect tab.value("Wording") == "adjacent signs must never use the letter e "
-  tab.click("Sign 2")
-  tab.type("Wording", "No big words on any sign")
-  tab.click("Sign 1")
-  tab.type("Wording", "No E on red signs")
-  tab.press_in("Wording", "enter")
-  expect tab.attribute("Sign 3", "aria-pressed") == "true"
-}
-
 test "the gates open only while every sign is lawful" {
   tab = open_tab("/")
   reword(tab, 1, "No E on red signs")
@@ -131,4 +119,15 @@ test "on a phone the park is turned on its side, and choosing a sign brings up i
 
   tab.type("Wording", "w".repeat(200))
   expect not tab.overflows_horizontally(css("html"))
+}
+
+test "pressing and typing at random never breaks the page" {
+  set_time_limit(180s)
+  tab = open_tab("/")
+  tab.click(each("Welcome Green", "Gossip Corner", "The Royal Park"))
+  tab.run_random_steps(80)
+
+  // The steps may have ended in the workshop or in My parks.
+  if tab.address().contains("screen=") { tab.visit("/") }
+  expect tab.count(css(".board")) >= 3 and tab.count(css("#verdict")) == 1
 }

@@ -1,6 +1,6 @@
 // Sentences that are refused because a reader wouldn't take them as the inspector does.
 import test_tabs { BrowserTab, css, open_tab }
-import ../helpers { gates, on_board, open_with_progress, reword, tray }
+import ../helpers { on_board, reword, tray }
 
 with test_tabs
 
@@ -41,25 +41,6 @@ test "one sign may be named where just one fits, whatever the subject" {
   tab.click("Welcome Green")
   tab.click("Sign 3")
   expect_refused(tab, 3, "THE SIGN THAT CITES SIGNS MUST NOT USE DOUBLE GLYPHS", "3 signs fit")
-}
-
-// The page saved this while it still took THE SIGN for every sign.
-const solved_terrace = `{"last_park":"Topiary Terrace","wordings":{"Topiary Terrace":[`
-  + `"the sign must omit final rune past r","each red sign must avoid initial a",`
-  + `"every nearby sign should avoid initial b","any sign in the pond must avoid final t",`
-  + `"every yellow sign should skip initial e"]},"taken_down":[],"drafts":[]}`
-
-test "a park that was solved with THE SIGN shuts, until that's mended on the desk" {
-  tab = open_with_progress(solved_terrace)
-  for _ in 0..2 {
-    expect on_board(tab, 1) == "NO WORDS ENDING IN S ON ANY SIGN" and gates(tab) == "CLOSED"
-    expect tab.value("Wording") == "the sign must omit final rune past r"
-    expect not tab.is_visible("Back to my lawful wording")
-    tab.reload()
-  }
-
-  reword(tab, 1, "every sign must omit final rune past r")
-  expect gates(tab) == "OPEN"
 }
 
 test "OTHER can't follow AND, unless the first group is this sign" {

@@ -1,6 +1,6 @@
 // What becomes of a wording that another version of the page saved, and that this one refuses.
 import test_tabs { BrowserTab, css }
-import ../helpers { on_board, open_with_progress }
+import ../helpers { gates, on_board, open_with_progress, reword }
 
 with test_tabs
 
@@ -71,4 +71,23 @@ test "a refused wording is only offered on its own sign, until another goes up t
   tab.type("Wording", lawful)
   tab.reload()
   expect tab.count(css("#refused")) == 0 and tab.value("Wording").trim() == lawful
+}
+
+// The page saved this while it still took THE SIGN for every sign.
+const solved_terrace = `{"last_park":"Topiary Terrace","wordings":{"Topiary Terrace":[`
+  + `"the sign must omit final rune past r","each red sign must avoid initial a",`
+  + `"every nearby sign should avoid initial b","any sign in the pond must avoid final t",`
+  + `"every yellow sign should skip initial e"]},"taken_down":[],"drafts":[]}`
+
+test "a park that was solved with THE SIGN shuts, until that's mended on the desk" {
+  tab = open_with_progress(solved_terrace)
+  for _ in 0..2 {
+    expect on_board(tab, 1) == "NO WORDS ENDING IN S ON ANY SIGN" and gates(tab) == "CLOSED"
+    expect tab.value("Wording") == "the sign must omit final rune past r"
+    expect not tab.is_visible("Back to my lawful wording")
+    tab.reload()
+  }
+
+  reword(tab, 1, "every sign must omit final rune past r")
+  expect gates(tab) == "OPEN"
 }

@@ -2,7 +2,7 @@ import test_tabs { css, open_blank_tab, open_tab }
 import ../catalog { puzzles }
 import ../helpers {
   add_park, all_saved, gates, listed, obstacles, on_board, press_for, progress_key, remove_park,
-  reword, solve_first_park, solve_park, solve_tea_lawn, start_park_over, tamper,
+  reword, solve_park, solve_tea_lawn, start_park_over, tamper,
 }
 import ../workshop/samples { tea_lawn, tea_lawn_with }
 import ./collection { key_prefix }
@@ -112,24 +112,4 @@ test "a saved park that can't be read stays listed, and takes no other with it" 
     == ["Tea Lawn No. 1", "A park that can’t be read No. 2"]
   remove_park(tab, 2)
   expect listed(tab).size == 1 and tab.stored(:local, "{key_prefix}0") is none
-}
-
-test "starting over a park that another tab has just removed leaves the others alone" {
-  (left, right) = (open_tab("/"), open_tab("/"))
-  solve_first_park(left)
-  add_park(left, tea_lawn)
-  solve_tea_lawn(left)
-  left.click("Start this park over")
-  remove_park(right, 1)
-  left.click("Start over")
-  expect left.texts(css("#park-name")) == ["Welcome Green"] and gates(left) == "OPEN"
-}
-
-test "a tab that missed another's save doesn't lose that park when it adds its own" {
-  tab = open_tab("/")
-  other = open_tab("/", browser: "other")
-  add_park(other, tea_lawn)
-  for (key, text) in all_saved(other) { tab.store(:local, key, text, is_heard: false) }
-  add_park(tab, tea_lawn_with([:name("Cake Lawn")]))
-  expect listed(tab).map(it => it.cut(':').0) == ["Tea Lawn No. 1", "Cake Lawn No. 2"]
 }

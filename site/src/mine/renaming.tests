@@ -1,10 +1,10 @@
 import test_tabs { BrowserTab, css, in_row, open_tab }
 import ../catalog { puzzles }
 import ../helpers {
-  add_park, all_saved, copy_link, gates, listed, on_board, press_for, rename_park, reword,
-  saved_key, solve_park, solve_tea_lawn, tamper,
+  add_park, all_saved, copy_link, fill_in, gates, listed, on_board, open_on_phone, press_for,
+  press_on, rename_park, reword, saved_key, solve_park, solve_tea_lawn, tamper,
 }
-import ../workshop/samples { tea_lawn_with }
+import ../workshop/samples { tea_lawn, tea_lawn_with }
 import ./link { read_link }
 
 with test_tabs
@@ -199,4 +199,38 @@ test "a question that was asked afresh goes with Back, and can be asked again an
   rename_park(first, 1, "Cake Walk")
   second.click("Remove park")
   expect second.count(css("dialog")) == 0 and listed(first) == []
+}
+
+test "a park can be given the widest name by keyboard alone, and the list still fits a phone" {
+  set_time_limit(180s)
+  tab = open_tab("/")
+  tab.resize(320, 640)
+  add_park(tab, tea_lawn)
+  press_on(tab, "My parks", "enter")
+  press_on(tab, "Rename", "enter")
+  fill_in(tab, "New name", "W".repeat(31))
+  tab.press("enter")
+  expect tab.is_visible("The park needs a name of 1 to 30 characters.")
+  expect not tab.overflows_horizontally(css("dialog"))
+
+  tab.press("backspace")
+  tab.press("enter")
+  expect tab.texts(css(".park h3")) == ["{"W".repeat(30)} No. 1"] and tab.is_focused("Rename")
+  expect tab.count(css("dialog")) == 0 and not tab.overflows_horizontally(css("html, main > *"))
+
+  tab.press("space")
+  expect tab.is_focused("New name") and not tab.overflows_horizontally(css("dialog"))
+  press_on(tab, "Cancel", "enter")
+  expect tab.is_focused("Rename")
+}
+
+test "on a phone, a park can be renamed by touch" {
+  set_time_limit(120s)
+  tab = open_on_phone("/")
+  add_park(tab, tea_lawn)
+  tab.tap("My parks")
+  tab.tap("Rename")
+  tab.type("New name", "Cake Walk")
+  tab.tap("Rename park")
+  expect tab.texts(css(".park h3")) == ["Cake Walk No. 1"] and tab.is_focused("Rename")
 }

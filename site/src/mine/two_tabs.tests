@@ -1,13 +1,36 @@
-// Two tabs take turns at random, beside a plain list of the parks and what's on their first signs.
+// Nothing that one tab does to My parks loses what another has saved.
 import random
 import test_tabs { BrowserTab, css, open_tab }
 import ../helpers {
-  add_park, listed, on_board, press_for, remove_park, rename_park, start_park_over,
+  add_park, all_saved, listed, on_board, press_for, remove_park, rename_park, reword,
+  start_park_over,
 }
 import ../puzzle { Weather }
 import ../workshop/samples { tea_lawn, tea_lawn_with }
 
 with test_tabs
+
+test "a park that's added in one tab and a wording from another are both kept" {
+  (left, right) = (open_tab("/"), open_tab("/"))
+  add_park(left, tea_lawn)
+  reword(right, 1, "No E on red signs")
+  expect listed(right).size == 1
+  for tab in [left, right] {
+    tab.reload()
+    expect listed(tab) == ["Tea Lawn No. 1: 2 signs · morning · gates shut"]
+    tab.click("Welcome Green")
+    expect on_board(tab, 1) == "NO E ON RED SIGNS"
+  }
+}
+
+test "a tab that missed another's save doesn't lose that park when it adds its own" {
+  tab = open_tab("/")
+  other = open_tab("/", browser: "other")
+  add_park(other, tea_lawn)
+  for (key, text) in all_saved(other) { tab.store(:local, key, text, is_heard: false) }
+  add_park(tab, tea_lawn_with([:name("Cake Lawn")]))
+  expect listed(tab).map(it => it.cut(':').0) == ["Tea Lawn No. 1", "Cake Lawn No. 2"]
+}
 
 data Kept { number: Int, name: Text, weather: Weather, wording: Text }
 
@@ -32,6 +55,7 @@ fn swap_name(tab: BrowserTab, edit parks: List<Kept>, at: Int) {
   }
 }
 
+// Two tabs take turns at random, beside a plain list of the parks and what's on their first signs.
 test "nothing that's done to one park, or in the workshop, loses another or its progress" {
   set_time_limit(180s)
   var dice = random.new(each(0..3))

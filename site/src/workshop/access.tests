@@ -36,40 +36,6 @@ test "a park can be built, added and removed by keyboard alone" {
   expect tab.is_focused(css("#my-parks-name")) and tab.count(css(".park")) == 0
 }
 
-test "a park can be given the widest name by keyboard alone, and the list still fits a phone" {
-  set_time_limit(180s)
-  tab = open_tab("/")
-  tab.resize(320, 640)
-  add_park(tab, tea_lawn)
-  press_on(tab, "My parks", "enter")
-  press_on(tab, "Rename", "enter")
-  fill_in(tab, "New name", "W".repeat(31))
-  tab.press("enter")
-  expect tab.is_visible("The park needs a name of 1 to 30 characters.")
-  expect not tab.overflows_horizontally(css("dialog"))
-
-  tab.press("backspace")
-  tab.press("enter")
-  expect tab.texts(css(".park h3")) == ["{"W".repeat(30)} No. 1"] and tab.is_focused("Rename")
-  expect tab.count(css("dialog")) == 0 and not tab.overflows_horizontally(css("html, main > *"))
-
-  tab.press("space")
-  expect tab.is_focused("New name") and not tab.overflows_horizontally(css("dialog"))
-  press_on(tab, "Cancel", "enter")
-  expect tab.is_focused("Rename")
-}
-
-test "on a phone, a park can be renamed by touch" {
-  set_time_limit(120s)
-  tab = open_on_phone("/")
-  add_park(tab, tea_lawn)
-  tab.tap("My parks")
-  tab.tap("Rename")
-  tab.type("New name", "Cake Walk")
-  tab.tap("Rename park")
-  expect tab.texts(css(".park h3")) == ["Cake Walk No. 1"] and tab.is_focused("Rename")
-}
-
 test "the largest park, with the widest name, fits a small phone and a narrow window" {
   set_time_limit(180s)
   var changes: List<Change> = [

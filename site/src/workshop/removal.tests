@@ -7,6 +7,20 @@ import ./samples { tea_lawn, tea_lawn_with }
 
 with test_tabs
 
+test "removing a sign removes its paths, and the others keep their wordings and paths" {
+  tab = open_workshop(tea_lawn_with([:add_sign(:bottom_middle)]))
+  tab.click("Path between signs 2 and 3")
+  tab.click("Remove sign")
+  tab.click("Remove it")
+  expect tab.is_focused("Add a sign, top left") and tab.is_disabled("Remove sign")
+  expect on_board(tab, 1) == "RED SIGNS MUST NOT USE THE LETTER E"
+  expect tab.count(css(".footpath")) == 1 and tab.is_checked("Path between signs 1 and 2")
+
+  tab.click("Add a sign, top left")
+  expect not tab.is_checked("Path between signs 1 and 2")
+    and tab.is_checked("Path between signs 2 and 3")
+}
+
 test "a double click removes no sign, and a yes removes only the one that's named" {
   set_time_limit(120s)
   tab = open_workshop(tea_lawn)

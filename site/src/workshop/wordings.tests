@@ -83,3 +83,31 @@ test "each wording has its own synonyms and findings" {
   expect on_board(tab, 1) == "NAVY SIGNS MUST NEVER USE THE LETTER S"
   expect tab.count(css("#citations-original li")) == 4 and tab.count(css("#phrasebook")) == 1
 }
+
+test "a plan isn't approved with a list or a range in an original" {
+  refusal = "I don’t understand lists or ranges of letters. A sign can only name one."
+  tab = open_workshop(tea_lawn)
+  tab.type(
+    "Original wording",
+    each(
+      "NO WORDS STARTING WITH A-M ON BLUE SIGNS",
+      "NO WORDS STARTING WITH A – M ON BLUE SIGNS",
+      `BLUE SIGNS MUST NOT USE "A", "E"`,
+      "BLUE SIGNS MUST NOT USE A; E",
+    ),
+  )
+  expect tab.texts(css("#verdict-original")) == [refusal]
+  expect obstacles(tab) == ["Sign 1’s original wording isn’t understood. {refusal}"]
+  expect tab.is_disabled("Add to My parks")
+}
+
+test "other punctuation beside a letter still doesn't count" {
+  (text, rule) = each(
+    (`BLUE SIGNS MUST NOT USE A "Q"`, "no letter Q"),
+    ("NO A, ON BLUE SIGNS!", "no letter A"),
+    ("BLUE SIGNS MUST NOT USE A DOUBLE-LETTER", "no double letters"),
+  )
+  tab = open_workshop(tea_lawn)
+  tab.type("Original wording", text)
+  expect tab.has_text(css("#verdict-original"), "That says “{rule} on sign 2”.")
+}

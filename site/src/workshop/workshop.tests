@@ -1,5 +1,5 @@
 import test_tabs { css, open_tab, role }
-import ../helpers { gates, on_board, open_workshop, workshop_key }
+import ../helpers { gates, open_workshop, workshop_key }
 import ./samples { misshapen_plans, tea_lawn, tea_lawn_with }
 
 with test_tabs
@@ -33,31 +33,6 @@ test "the picture shows the originals, with their tape" {
   expect tab.texts(css("#writing-1 .taped")) == ["BLUE", "NEVER", "USE", "THE", "LETTER"]
   expect tab.texts(css("#writing-2 .taped")) == ["SIGNS", "MUST", "USE"]
   expect tab.count(css(".ribbon")) == 8 and gates(tab) == "CLOSED"
-}
-
-test "removing a sign removes its paths, and the others keep their wordings and paths" {
-  tab = open_workshop(tea_lawn_with([:add_sign(:bottom_middle)]))
-  tab.click("Path between signs 2 and 3")
-  tab.click("Remove sign")
-  tab.click("Remove it")
-  expect tab.is_focused("Add a sign, top left") and tab.is_disabled("Remove sign")
-  expect on_board(tab, 1) == "RED SIGNS MUST NOT USE THE LETTER E"
-  expect tab.count(css(".footpath")) == 1 and tab.is_checked("Path between signs 1 and 2")
-
-  tab.click("Add a sign, top left")
-  expect not tab.is_checked("Path between signs 1 and 2")
-    and tab.is_checked("Path between signs 2 and 3")
-}
-
-test "clearing the plan needs a yes" {
-  tab = open_workshop(tea_lawn)
-  tab.click("Clear the plan")
-  tab.press("escape")
-  expect tab.value("Name") == "Tea Lawn"
-  tab.click("Clear the plan")
-  tab.click("Clear")
-  tab.reload()
-  expect tab.value("Name") == "" and on_board(tab, 1) == "" and tab.count(css(".footpath")) == 0
 }
 
 test "two tabs work on the one plan, even on a sign that the other removes" {

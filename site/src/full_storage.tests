@@ -1,11 +1,33 @@
-// Adding a park while storage is full, and again once there's room.
+// Playing and adding parks while storage is full, and again once there's room.
 import test_tabs { BrowserTab, css, in_row, open_tab }
-import ../helpers { add_park, listed, remove_park, solve_tea_lawn }
-import ../workshop/plan { Plan }
-import ../workshop/samples { tea_lawn, tea_lawn_with }
-import ./link { write_link }
+import ./helpers {
+  add_park, gates, listed, open_workshop, remove_park, solve_first_park, solve_tea_lawn,
+}
+import ./mine/link { write_link }
+import ./workshop/plan { Plan }
+import ./workshop/samples { tea_lawn, tea_lawn_with }
 
 with test_tabs
+
+test "a park can still be opened when nothing can be saved" {
+  tab = open_tab("/")
+  tab.set_storage_full(true)
+  solve_first_park(tab)
+  expect gates(tab) == "OPEN"
+}
+
+test "a park that can't be saved says so, and can still be played" {
+  tab = open_workshop(tea_lawn)
+  tab.set_storage_full(true)
+  tab.click("Add to My parks")
+  expect tab.has_text(css(".toasts"), "This park couldn’t be saved")
+  solve_tea_lawn(tab)
+  expect gates(tab) == "OPEN"
+
+  tab.set_storage_full(false)
+  add_park(tab, tea_lawn_with([:weather(:dusk)]))
+  expect listed(tab).size == 2
+}
 
 type Way = button | link
 
