@@ -3,7 +3,7 @@ import ../helpers {
   add_park, all_saved, copy_link, gates, listed, on_board, remove_park, rename_park, reword,
   solve_tea_lawn,
 }
-import ../workshop/samples { misshapen_plans, tea_lawn, tea_lawn_with }
+import ../workshop/samples { misshapen, tea_lawn, tea_lawn_with }
 import ./link { write_link }
 
 with test_tabs
@@ -60,8 +60,8 @@ test "a damaged or forged link gets a message, once, and changes nothing that's 
       write_link(tea_lawn_with([:write(:top_left, :passed, "BLUE SIGNS MUST SKIP S")])),
       "won’t approve",
     ),
-    (write_link(misshapen_plans()[0]), "won’t approve"),
-    (write_link(misshapen_plans()[1]), "won’t approve"),
+    (write_link(misshapen(:two_on_one_plot)), "won’t approve"),
+    (write_link(misshapen(:path_to_empty_plot)), "won’t approve"),
   )
   tab = open_tab("/")
   add_park(tab, tea_lawn_with([:name("Cake Lawn")]))

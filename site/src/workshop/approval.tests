@@ -50,7 +50,8 @@ fn understood(layout: Layout, sign: Int, text: Str) -> Meaning? {
   if meaning.objections.is_empty() { meaning } else { none }
 }
 
-// The ticket's three conditions, by the model's inspector.
+// By the model's inspector, every original has to be understood, every passed wording has to be
+// lawful and give its original's order, and some original has to have tape on it.
 fn expected_obstacles(plan: Plan) -> List<Obstacle> {
   layout = plan.layout()
   silent = Meaning { named: Named { signs: [] }, banned: :doubled, objections: [] }

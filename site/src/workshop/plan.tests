@@ -1,4 +1,4 @@
-import ./samples { misshapen_plans, tea_lawn, tea_lawn_with }
+import ./samples { Misshape, misshapen, misshapen_plans, tea_lawn, tea_lawn_with }
 
 test "a path can run between just those plots that share a side" {
   (a, b) = (each(Plot.all), each(Plot.all))
@@ -46,7 +46,8 @@ test "whatever is changed, the plan stays laid out" (changes: List<Change>) {
 
 test "a plan that the workshop couldn't have made isn't laid out" {
   expect tea_lawn.is_laid_out() and misshapen_plans().all(plan => not plan.is_laid_out())
-  expect misshapen_plans()[each(0..3)].repaired() == tea_lawn
+  fault = each<Misshape>(:two_on_one_plot, :signs_out_of_order, :path_to_empty_plot)
+  expect misshapen(fault).repaired() == tea_lawn
 }
 
 test "any plan at all can be repaired" (plan: Plan) {

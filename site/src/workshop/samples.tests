@@ -1,5 +1,5 @@
 // Plans that tests share.
-import ./plan { Change, Plan, PlannedSign }
+import ./plan { Change, Plan, PlannedSign, Plot }
 
 pub const tea_lawn = Plan {
   name: "Tea Lawn",
@@ -40,26 +40,41 @@ pub const three_signs = tea_lawn_with([
   :write(:top_right, :passed, "NO Q ON COBALT SIGNS"),
 ])
 
-// Plans that no use of the workshop leads to.
-pub fn misshapen_plans() -> List<Plan> {
+// Faults that no use of the workshop leads to.
+pub type Misshape =
+  | two_on_one_plot
+  | signs_out_of_order
+  | one_sign
+  | no_signs
+  | path_to_empty_plot
+  | repeated_path
+  | path_to_itself
+  | path_over_a_plot
+  | diagonal_path
+
+// Tea Lawn, with that fault.
+pub fn misshapen(fault: Misshape) -> Plan {
   (first, second) = (tea_lawn.signs[0], tea_lawn.signs[1])
-  [
-    Plan { ..tea_lawn, signs: [first, second, second] },
-    Plan { ..tea_lawn, paths: [(:top_left, :top_middle), (:top_left, :bottom_left)] },
-    Plan { ..tea_lawn, signs: [second, first] },
-    Plan { ..tea_lawn, signs: [first], paths: [] },
-    Plan { ..tea_lawn, signs: [], paths: [] },
-    Plan { ..tea_lawn, paths: tea_lawn.paths + tea_lawn.paths },
-    Plan { ..tea_lawn, paths: [(:top_left, :top_middle), (:top_left, :top_left)] },
-    Plan {
-      ..tea_lawn,
-      signs: [first, PlannedSign { ..second, plot: :top_right }],
-      paths: [(:top_left, :top_right)],
-    },
-    Plan {
-      ..tea_lawn,
-      signs: [first, PlannedSign { ..second, plot: :bottom_middle }],
-      paths: [(:top_left, :bottom_middle)],
-    },
-  ]
+  path = tea_lawn.paths[0]
+  match fault {
+    :two_on_one_plot => Plan { ..tea_lawn, signs: [first, second, second] }
+    :signs_out_of_order => Plan { ..tea_lawn, signs: [second, first] }
+    :one_sign => Plan { ..tea_lawn, signs: [first], paths: [] }
+    :no_signs => Plan { ..tea_lawn, signs: [], paths: [] }
+    :path_to_empty_plot => Plan { ..tea_lawn, paths: [path, (:top_left, :bottom_left)] }
+    :repeated_path => Plan { ..tea_lawn, paths: [path, path] }
+    :path_to_itself => Plan { ..tea_lawn, paths: [path, (:top_left, :top_left)] }
+    :path_over_a_plot => with_second_sign_on(:top_right)
+    :diagonal_path => with_second_sign_on(:bottom_middle)
+  }
 }
+
+fn with_second_sign_on(plot: Plot) -> Plan {
+  Plan {
+    ..tea_lawn,
+    signs: [tea_lawn.signs[0], PlannedSign { ..tea_lawn.signs[1], plot }],
+    paths: [(:top_left, plot)],
+  }
+}
+
+pub fn misshapen_plans() -> List<Plan> { Misshape.all.map(misshapen) }

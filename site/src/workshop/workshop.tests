@@ -1,6 +1,6 @@
 import test_tabs { css, open_tab, role }
 import ../helpers { gates, open_workshop, workshop_key }
-import ./samples { misshapen_plans, tea_lawn, tea_lawn_with }
+import ./samples { Misshape, misshapen, tea_lawn, tea_lawn_with }
 
 with test_tabs
 
@@ -48,7 +48,7 @@ test "two tabs work on the one plan, even on a sign that the other removes" {
 }
 
 test "a saved plan that's misshapen or damaged doesn't break the workshop" {
-  tab = open_workshop(misshapen_plans()[each(0..5)])
+  tab = open_workshop(misshapen(each(Misshape.all)))
   expect tab.value("Name") == "Tea Lawn" and tab.count(css(".board")) == 2
   tab.store(:local, workshop_key, `{"name": 7`)
   tab.reload()
