@@ -2,7 +2,9 @@
 import json
 import test_tabs { css, open_tab }
 import ./catalog { puzzles }
-import ./helpers { add_park, gates, open_with_progress, press_for, solve_tea_lawn }
+import ./helpers {
+  add_park, gates, open_with_progress, press_for, reword, solve_park, solve_tea_lawn,
+}
 import ./progress { Progress }
 import ./workshop/samples { tea_lawn }
 
@@ -54,4 +56,19 @@ test "the next park, and every park being open, concern only the eleven" {
   expect tab.texts(css("#opening h2")) == ["The gates are open!"]
     and not tab.is_visible("Next park")
   expect tab.count(css("nav .open")) == solved.size and tab.count(css("nav [aria-current]")) == 0
+}
+
+test "the next sign and the next park go round from the last to the first that's left" {
+  set_time_limit(120s)
+  tab = open_tab("/")
+  tab.click("Duck Pond")
+  reword(tab, 3, "BOARDS BESIDE ME MUST AVOID DOUBLE LETTERS")
+  tab.click("Next sign")
+  expect tab.attribute("Sign 1", "aria-pressed") == "true"
+
+  solve_park(tab, puzzles[0])
+  solve_park(tab, puzzles[puzzles.size - 1])
+  expect tab.texts(css("#park-name")) == ["The Royal Park"]
+  tab.click("Next park")
+  expect tab.texts(css("#park-name")) == ["Duck Pond"]
 }

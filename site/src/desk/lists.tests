@@ -1,5 +1,5 @@
 // A list or a range of letters is refused at the desk.
-import test_tabs { css, open_tab }
+import test_tabs { BrowserTab, css, open_tab }
 import ../helpers { add_park, gates, on_board, reword }
 import ../workshop/samples { tea_lawn }
 
@@ -27,4 +27,24 @@ test "a ban on two letters isn't taken for a ban on the second" {
 
   tab.type("Wording", "NO E, ON A RUBY BOARD!")
   expect gates(tab) == "OPEN"
+}
+
+fn tiles(tab: BrowserTab, selector: Str) -> List<Text> {
+  tab.texts(css("{selector} .text")).map(word => word.upper_ascii())
+}
+
+test "a list is the reason that's given, though the puzzling tile is the first that doesn't fit" {
+  tab = open_tab("/")
+  tab.type("Wording", "PLEASE NO A, E ON SIGN 2")
+  expect tab.texts(css("#verdict")) == [refusal]
+  expect tiles(tab, ".tile") == ["PLEASE", "NO", "A,E", "ON", "SIGN", "2"]
+  expect tiles(tab, ".puzzling") == ["PLEASE"]
+
+  tab.type("Wording", "PLEASE NO E ON SIGN 2")
+  expect tab.has_text(css("#verdict"), "Those numbers are for my own use.")
+
+  for (text, puzzling) in [("NO A, E ON RED SIGNS", "A,E"), ("NO MUST A, E", "MUST")] {
+    tab.type("Wording", text)
+    expect tab.texts(css("#verdict")) == [refusal] and tiles(tab, ".puzzling") == [puzzling]
+  }
 }
