@@ -10,16 +10,7 @@
   outline: none;
 }
 
-textarea {
-  width: 100%;
-  min-height: 4rem;
-  border-width: 2px;
-  font: 700 1.1rem/1.35 Helvetica, Arial, sans-serif;
-  word-spacing: 0.15em;
-  text-transform: uppercase;
-  resize: none;
-  scroll-margin-bottom: 17rem;
-}
+#desk :global(textarea) { min-height: 4rem; font-size: 1.1rem; scroll-margin-bottom: 17rem }
 
 .actions { display: flex; flex-wrap: wrap; align-items: center; gap: 0.3rem }
 .actions .primary { margin-left: auto }

@@ -3,49 +3,32 @@ import icons { Icon }
 import ../game
 import ../phrasebook/phrasebook { PhrasebookLink }
 import ../speech { as_written, verdict_text }
-import ../undo { undo_steps }
-import ../vocabulary { longest_wording, split_words }
+import ../vocabulary { split_words }
 import ./brief { Brief }
-import ./findings { Citations, Remark }
+import ./editor { WordingEditor }
 import ./hint { Hint }
-import ./tiles { Tiles }
 
 // The children go under the inspector's remark, where they're seen without moving the field.
 pub view Desk(children: view()) {
   live park = game.puzzle.park
-  live undo = undo_steps("wording", game.sign, game.text)
 
   <section id="desk" tabindex="-1" aria-label="The sign that you’re rewording">
     <Brief park={@park} sign={game.sign}/>
-    <textarea
-      id="wording"
-      key={@undo.key}
-      aria-label="Wording"
-      rows="2"
-      maxlength={longest_wording}
-      spellcheck="false"
-      autocomplete="off"
-      autocapitalize="off"
-      value={game.text}
-      on.input={
-        @undo.note_typing(value)
-        game.write(value)
-      }
-      on.keydown.enter.prevent={if game.draft.verdict == :lawful { go_to_next_sign() }}
-    ></textarea>
-    <Tiles
-      key={game.sign}
+    <WordingEditor
+      text={game.text}
+      owner={game.sign}
       layout={@park.layout}
+      orders={@park.orders}
       sign={game.sign}
       draft={game.draft}
-      is_mid_word={not game.text.ends_with(" ")}
-      on.change={game.write_words(value)}
-    />
-    <Remark verdict={game.draft.verdict} text={verdict_text(game.draft, @park.orders[game.sign])}/>
-    children()
-    <Actions key={game.sign}/>
-    <Refused/>
-    <Citations orders={@park.orders} draft={game.draft}/>
+      remark={verdict_text(game.draft, @park.orders[game.sign])}
+      on.write={game.write(value)}
+      on.enter={if game.draft.verdict == :lawful { go_to_next_sign() }}
+    >
+      children()
+      <Actions key={game.sign}/>
+      <Refused/>
+    </WordingEditor>
   </section>
 }
 

@@ -4,7 +4,7 @@ import ../order { Order }
 import ../scene/inspector { Mood, Portrait }
 import ../speech { offense_text }
 
-pub view Remark(verdict: Verdict, text: Str, id_suffix: HtmlName = "") {
+pub view Remark(verdict: Verdict, text: Str, id_suffix: HtmlName) {
   <div class="speech">
     <Portrait mood={mood_for(verdict)}/>
     <p id="verdict{id_suffix}" class="verdict" role="status" class.lawful={verdict == :lawful}>
@@ -13,7 +13,7 @@ pub view Remark(verdict: Verdict, text: Str, id_suffix: HtmlName = "") {
   </div>
 }
 
-pub view Citations(orders: List<Order>, draft: Draft, id_suffix: HtmlName = "") {
+pub view Citations(orders: List<Order>, draft: Draft, id_suffix: HtmlName) {
   if not draft.violations.is_empty() {
     <ul id="citations{id_suffix}" aria-label="Violations">
       for violation in draft.violations key (violation.at, violation.offended) {

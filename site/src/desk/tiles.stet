@@ -9,13 +9,12 @@ import ./brief { Number }
 // The tile that was pressed. It's open only for as long as the words stay the same.
 data Pick { at: Int, words: List<Text> }
 
-// `id_suffix` keeps two sets of tiles on one screen apart.
 pub view Tiles(
   layout: Layout,
   sign: Int,
   draft: Draft,
   is_mid_word: Bool,
-  id_suffix: HtmlName = "",
+  id_suffix: HtmlName,
   on.change: List<Text>,
 ) {
   var pick: Pick? = none

@@ -66,6 +66,10 @@ pub data Review {
   obstacles: List<Obstacle>,
 }
 
+pub fn Review.draft(self, sign: Int, version: Version) -> Draft {
+  if version == :original { @originals[sign] } else { @passed[sign] }
+}
+
 // This stands in for an original that isn't understood. It's for no sign, and no sentence gives it.
 const no_order = Order { audience: Audience { signs: [] }, ban: Ban { feature: :has(0) } }
 

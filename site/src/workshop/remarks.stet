@@ -1,9 +1,14 @@
 // What the inspector says about a plan.
 import ../speech { offense_text, order_text, verdict_text }
 import ./approval { Obstacle, Review, longest_name }
+import ./plan { Version }
+
+pub fn wording_remark(review: Review, sign: Int, version: Version) -> Text {
+  if version == :original { original_remark(review, sign) } else { passed_remark(review, sign) }
+}
 
 // Tape on an original is no fault, since it's what the player has to get rid of.
-pub fn original_remark(review: Review, sign: Int) -> Text {
+fn original_remark(review: Review, sign: Int) -> Text {
   (draft, order) = (review.originals[sign], review.orders[sign])
   if not draft.is_faithful() { return verdict_text(draft, order) }
 
@@ -12,7 +17,7 @@ pub fn original_remark(review: Review, sign: Int) -> Text {
   "That says “{order_text(order)}”. It will start with {tape}."
 }
 
-pub fn passed_remark(review: Review, sign: Int) -> Text {
+fn passed_remark(review: Review, sign: Int) -> Text {
   draft = review.passed[sign]
   if not review.originals[sign].is_faithful() and draft.verdict is :different_order(order) {
     return "That says “{order_text(order)}”. I can’t pass it until I understand the original."

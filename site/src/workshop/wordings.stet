@@ -1,65 +1,34 @@
-// One of the chosen sign's two wordings, with the desk's tiles and findings.
-import ../desk/findings { Citations, Remark }
-import ../desk/tiles { Tiles }
-import ../undo { undo_steps }
-import ../vocabulary { field_text, longest_wording }
+// One of the chosen sign's two wordings.
+import ../desk/editor { WordingEditor }
 import ./bench
 import ./plan { Version }
-import ./remarks { original_remark, passed_remark }
+import ./remarks { wording_remark }
 
 pub view WordingField(version: Version) {
   live planned = bench.plan.signs[bench.sign]
-  live text = @planned.text(version)
-  live is_original = version == :original
-  live draft = if @is_original {
-    bench.findings.originals[bench.sign]
-  } else {
-    bench.findings.passed[bench.sign]
-  }
-
-  live id_suffix: HtmlName = if @is_original { "-original" } else { "-passed" }
-  live undo = undo_steps("wording{@id_suffix}", bench.times_replaced, @text)
-
-  fn write(new_text: Text) { bench.change(:write(@planned.plot, version, new_text)) }
 
   <div class="wording">
-    <label>
-      if @is_original { "Original wording" } else { "Passed wording" }
-      <textarea
-        id="wording{@id_suffix}"
-        key={@undo.key}
-        rows="2"
-        maxlength={longest_wording}
-        spellcheck="false"
-        autocomplete="off"
-        autocapitalize="off"
-        value={@text}
-        on.input={
-          @undo.note_typing(value)
-          write(value)
-        }
-        on.keydown.enter={event.prevent_default()}
-      ></textarea>
-    </label>
-    <Tiles
+    <WordingEditor
+      text={@planned.text(version)}
+      owner={bench.times_replaced}
       layout={bench.findings.layout}
+      orders={bench.findings.orders}
       sign={bench.sign}
-      draft={@draft}
-      is_mid_word={not @text.ends_with(" ")}
-      id_suffix={@id_suffix}
-      on.change={write(field_text(value))}
+      draft={bench.findings.draft(bench.sign, version)}
+      remark={wording_remark(bench.findings, bench.sign, version)}
+      caption={caption_of(version)}
+      id_suffix={"{id_suffix_of(version)}"}
+      on.write={bench.change(:write(@planned.plot, version, value))}
     />
-    <Remark
-      verdict={@draft.verdict}
-      text={
-        if @is_original {
-          original_remark(bench.findings, bench.sign)
-        } else {
-          passed_remark(bench.findings, bench.sign)
-        }
-      }
-      id_suffix={@id_suffix}
-    />
-    <Citations orders={bench.findings.orders} draft={@draft} id_suffix={@id_suffix}/>
   </div>
+}
+
+table caption_of(version: Version) -> Str {
+  :original => "Original wording"
+  :passed   => "Passed wording"
+}
+
+table id_suffix_of(version: Version) -> HtmlName {
+  :original => "-original"
+  :passed   => "-passed"
 }

@@ -1,6 +1,6 @@
 .sheet { display: grid; gap: 0.85rem; padding: 1.1rem 1.2rem; border: 1px solid var(--border); border-radius: 14px; background: var(--sheet); overflow-wrap: anywhere }
 small { color: var(--muted-foreground); font-size: 0.85rem }
-input, select { width: 100%; min-width: 0 }
+.name, select { width: 100%; min-width: 0 }
 
 #grounds { grid-template-columns: repeat(auto-fit, minmax(min(17rem, 100%), 1fr)); gap: 1rem 2rem; margin-bottom: 0.7rem; --gap: 0.5rem }
 #grounds small { display: block; margin-top: 0.4rem }

@@ -2,6 +2,7 @@
 import icons { Icon }
 import widgets/dialog
 import ../desk/brief { Number }
+import ../fields { Input }
 import ../layout { Color, Ground }
 import ../mine/shelf
 import ../puzzle { Weather }
@@ -9,7 +10,6 @@ import ../scene/faces { Face }
 import ../scene/geometry { Frame }
 import ../scene/scene { Scene }
 import ../tour { go_to }
-import ../undo { undo_steps }
 import ./approval { longest_name }
 import ./bench
 import ./obstacles { Obstacles }
@@ -18,22 +18,18 @@ import ./site_map { SiteMap }
 import ./wordings { WordingField }
 
 pub view Grounds() {
-  live undo = undo_steps("plan-name", bench.times_replaced, bench.plan.name)
-
   <section id="grounds" class="sheet" aria-label="The plan">
     <div class="stack">
       <label>
         "Name"
-        <input
+        <Input
           id="plan-name"
-          key={@undo.key}
+          class="name"
           autocomplete="off"
           placeholder="Up to {longest_name} characters"
-          value={bench.plan.name}
-          on.input={
-            @undo.note_typing(value)
-            bench.change(:name(value))
-          }
+          owner={bench.times_replaced}
+          text={bench.plan.name}
+          on.write={bench.change(:name(value))}
         />
       </label>
       <label>
