@@ -2,7 +2,7 @@ import widgets/dialog
 import widgets/toasts
 import widgets/tooltips
 import ./certificate { Certificate }
-import ./desk/desk { Desk }
+import ./desk/desk { Desk, StartOver }
 import ./game
 import ./mine/my_parks { MyParks }
 import ./mine/sharing { BrowserCopier, Copier, CopyLink }
@@ -13,7 +13,7 @@ import ./scene/faces { faces_of }
 import ./scene/geometry { Frame }
 import ./scene/scene { Scene }
 import ./screen
-import ./tour { Opening, ParkList, StartOver }
+import ./tour { Opening, ParkList }
 import ./workshop/bench
 import ./workshop/plan { Plan }
 import ./workshop/workshop { Approval, ClearPlan, Grounds, Preview, SignBench }

@@ -1,10 +1,7 @@
-// Getting from one park to another.
+// Getting from one park or screen to another.
 import icons { Icon }
-import widgets/dialog
 import ./catalog { puzzles }
 import ./game
-import ./mine/shelf
-import ./puzzle { Puzzle }
 import ./screen
 
 pub view ParkList() {
@@ -70,35 +67,7 @@ pub fn go_to(key: Text) {
   Window.focus("park-name")
 }
 
-pub view StartOver() {
-  <button
-    class="ghost small"
-    disabled={game.visit.hung == game.puzzle.park.originals}
-    on.click={@starting_over = game.puzzle}
-  >
-    <Icon name={icons.rotate_ccw}/>
-    "Start this park over"
-  </button>
-}
-
-// The park that the question is about. Another tab may remove it while that's open, or rename it.
-var starting_over: Puzzle? = none
-live asked = @starting_over.map(it => shelf.find(it.key)?.puzzle else it)
-
-task confirm_start_over {
-  restart on @asked?.name
-
-  puzzle = @asked else return
-  is_sure = await dialog.confirm(
-    "Start {puzzle.name} over?",
-    detail: "Its signs will go back to their original wordings.",
-    accept: "Start over",
-    is_destructive: true,
-  )
-  @starting_over = none
-  if not is_sure { return }
-  game.start_over(puzzle.key)
-
-  // The button that asked is disabled now, so it can't have the focus back.
-  Window.focus("sign-1")
+pub fn go_to_workshop() {
+  screen.show(:workshop)
+  Window.focus("workshop-name")
 }

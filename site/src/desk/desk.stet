@@ -2,6 +2,7 @@
 import icons { Icon }
 import ../game
 import ../phrasebook/phrasebook { PhrasebookLink }
+import ../questions { ask }
 import ../speech { as_written, verdict_text }
 import ../vocabulary { split_words }
 import ./brief { Brief }
@@ -81,6 +82,17 @@ view Refused() {
       }
     </div>
   }
+}
+
+pub view StartOver() {
+  <button
+    class="ghost small"
+    disabled={game.visit.hung == game.puzzle.park.originals}
+    on.click={ask(:start_over(game.puzzle))}
+  >
+    <Icon name={icons.rotate_ccw}/>
+    "Start this park over"
+  </button>
 }
 
 fn go_to_next_sign() { game.select_sign(game.next_sign else return) }

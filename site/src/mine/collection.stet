@@ -21,6 +21,13 @@ pub type Texts = Map<Text, Text>
 // `plan` is none if the text can't be read, and `puzzle` is none unless the plan is approved.
 pub data Entry { key key: Text, number: Int, plan: Plan?, puzzle: Puzzle? }
 
+pub fn Entry.name(self) -> Text {
+  name = @plan?.name else return "A park that can’t be read"
+  if name.is_blank() { "A park with no name" } else { name }
+}
+
+pub fn Entry.title(self) -> Text { "{@name()} (No. {@number})" }
+
 // The parks in the order that they were added. Each keeps the number that it was given, unless two
 // tabs gave out the same one, so that's what tells two of a name apart.
 pub fn list_entries(texts: Texts) -> List<Entry> {

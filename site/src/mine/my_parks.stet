@@ -1,20 +1,14 @@
 // The list of parks that the player has built or been sent.
 import icons { Icon }
-import widgets/dialog
 import ../game
-import ../screen
-import ../tour { go_to }
+import ../questions { ask }
+import ../tour { go_to, go_to_workshop }
 import ../workshop/approval { review }
-import ../workshop/bench
 import ../workshop/obstacles { Obstacles }
 import ./collection { Entry }
 import ./renaming { Rename }
 import ./sharing { CopyLink }
 import ./shelf
-
-// The park that an open question is about, as it was when its button was pressed.
-var copying: Entry? = none
-var removing: Entry? = none
 
 pub view MyParks() {
   if shelf.entries.is_empty() {
@@ -30,11 +24,11 @@ pub view MyParks() {
 }
 
 view Row(entry: Entry) {
-  live title = title_of(entry)
+  live title = entry.title()
 
   <li class="park">
     <div>
-      <h3><bdi>{name_of(entry)}</bdi> " " <span class="serial">"No. {entry.number}"</span></h3>
+      <h3><bdi>{entry.name()}</bdi> " " <span class="serial">"No. {entry.number}"</span></h3>
       if entry.plan is some(plan) {
         <p>
           "{plan.signs.size.with_noun("sign", "signs")} · {plan.weather.name} · {status_of(entry)}"
@@ -54,12 +48,16 @@ view Row(entry: Entry) {
         <Rename entry={entry} name={plan.name} title={@title}/>
       }
       if entry.plan is not none {
-        <button class="ghost small" aria-description={@title} on.click={@copying = entry}>
+        <button
+          class="ghost small"
+          aria-description={@title}
+          on.click={ask(:copy_to_workshop(entry))}
+        >
           <Icon name={icons.hammer}/>
           "Copy to the workshop"
         </button>
       }
-      <button class="ghost small" aria-description={@title} on.click={@removing = entry}>
+      <button class="ghost small" aria-description={@title} on.click={ask(:remove_park(entry))}>
         <Icon name={icons.trash_2}/>
         "Remove"
       </button>
@@ -67,59 +65,7 @@ view Row(entry: Entry) {
   </li>
 }
 
-fn name_of(entry: Entry) -> Text {
-  name = entry.plan?.name else return "A park that can’t be read"
-  if name.is_blank() { "A park with no name" } else { name }
-}
-
-fn title_of(entry: Entry) -> Text { "{name_of(entry)} (No. {entry.number})" }
-
 fn status_of(entry: Entry) -> Text {
   puzzle = entry.puzzle else return "no longer approved"
   if game.is_open(puzzle) { "gates open" } else { "gates shut" }
-}
-
-// Another tab may rename the park while a question is open, and then it's asked afresh.
-fn latest(asked: Entry?) -> Entry? {
-  entry = try asked
-  if shelf.find(entry.key) is some(now) and now.plan is not none { now } else { entry }
-}
-
-task confirm_copying {
-  restart on latest(@copying).map(title_of)
-
-  entry = latest(@copying) else return
-  plan = entry.plan else return
-  is_sure = await dialog.confirm(
-    "Replace the workshop’s plan?",
-    detail: "A copy of {title_of(entry)} will take its place. Its passed wordings will be on show, which gives away its answers.",
-    accept: "Replace",
-    is_destructive: true,
-  )
-  @copying = none
-  if not is_sure { return }
-  bench.replace_plan(plan)
-  go_to_workshop()
-}
-
-task confirm_removal {
-  restart on latest(@removing).map(title_of)
-
-  entry = latest(@removing) else return
-  is_sure = await dialog.confirm(
-    "Remove {title_of(entry)}?",
-    detail: "Your progress in it will go too.",
-    accept: "Remove park",
-    is_destructive: true,
-  )
-  @removing = none
-  if not is_sure { return }
-  shelf.remove(entry.key)
-  game.start_over(entry.key)
-  Window.focus("my-parks-name")
-}
-
-fn go_to_workshop() {
-  screen.show(:workshop)
-  Window.focus("workshop-name")
 }

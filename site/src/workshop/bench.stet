@@ -19,18 +19,18 @@ pub live sign = @plan.signs.find_where(it => it.plot == @chosen) else 0
 
 pub fn select_plot(plot: Plot) { @chosen = plot }
 
-pub fn change(change: Change) {
-  @store.change(it => {
-    it = it.repaired()
-    it.apply(change)
-  })
-}
+pub fn change(change: Change) { update(it => it.apply(change)) }
 
 // Another tab may have put a different sign on its plot, and this one may not have heard yet.
 pub fn remove_sign(unwanted: PlannedSign) {
+  update(it => if it.can_spare(unwanted) { it.apply(:remove_sign(unwanted.plot)) })
+}
+
+// Edits the newest plan that's saved.
+fn update(step: fn(edit Plan)) {
   @store.change(it => {
     it = it.repaired()
-    if it.can_spare(unwanted) { it.apply(:remove_sign(unwanted.plot)) }
+    step(edit it)
   })
 }
 

@@ -1,11 +1,11 @@
 // Where a plan is drawn up.
 import icons { Icon }
-import widgets/dialog
 import ../desk/brief { Number }
 import ../fields { Input }
 import ../layout { Color, Ground }
 import ../mine/shelf
 import ../puzzle { Weather }
+import ../questions { ask }
 import ../scene/faces { Face }
 import ../scene/geometry { Frame }
 import ../scene/scene { Scene }
@@ -13,7 +13,7 @@ import ../tour { go_to }
 import ./approval { longest_name }
 import ./bench
 import ./obstacles { Obstacles }
-import ./plan { PlannedSign, Version, blank_plan }
+import ./plan { Version }
 import ./site_map { SiteMap }
 import ./wordings { WordingField }
 
@@ -84,7 +84,7 @@ pub view SignBench() {
       <button
         class="ghost small"
         disabled={not bench.plan.can_spare(@planned)}
-        on.click={@removing = @planned}
+        on.click={ask(:remove_sign(@planned))}
       >
         <Icon name={icons.trash_2}/>
         "Remove sign"
@@ -108,30 +108,6 @@ pub view SignBench() {
   </section>
 }
 
-// The sign that an open question is about. The question goes if another tab changes that sign, or
-// leaves too few to spare it.
-var removing: PlannedSign? = none
-
-task confirm_removal {
-  restart on @removing, @removing.map(it => bench.plan.can_spare(it))
-
-  sign = @removing else return
-
-  // It's named by its plot, which stays the same when the signs are renumbered.
-  is_sure = bench.plan.can_spare(sign)
-    and await dialog.confirm(
-      "Remove the {sign.plot.label} sign?",
-      detail: "Its wordings and its paths will be lost.",
-      accept: "Remove it",
-      is_destructive: true,
-    )
-  @removing = none
-  if not is_sure { return }
-  bench.remove_sign(sign)
-  bench.select_plot(bench.plan.signs[0].plot)
-  Window.focus("plot-{sign.plot.name}")
-}
-
 pub view Approval() {
   live is_approved = bench.findings.obstacles.is_empty()
 
@@ -151,18 +127,8 @@ pub view Approval() {
 }
 
 pub view ClearPlan() {
-  <button class="ghost small" on.click={await confirm_clearing()}>
+  <button class="ghost small" on.click={ask(:clear_plan)}>
     <Icon name={icons.rotate_ccw}/>
     "Clear the plan"
   </button>
-}
-
-fn confirm_clearing() {
-  is_sure = await dialog.confirm(
-    "Clear the plan?",
-    detail: "Its name, signs and paths will be lost.",
-    accept: "Clear",
-    is_destructive: true,
-  )
-  if is_sure { bench.replace_plan(blank_plan()) }
 }
