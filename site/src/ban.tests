@@ -2,7 +2,7 @@ import ./model/dictionary { headword, words_in }
 import ./model/spelling { Spelling, read_spelling, specimens }
 import ./model/wordings { every_wording }
 import ./parser { parse }
-import ./vocabulary { split_words }
+import ./words { split_words }
 
 fn ban_in(sentence: Str) -> Ban? { read_ban(parse(split_words(sentence)).sentences[0]) }
 

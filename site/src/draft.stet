@@ -3,7 +3,8 @@ import ./inspection { Violation, Wording, inspect, is_in_reading_order, is_real 
 import ./layout { Layout }
 import ./order { Order, Reading, read_sign }
 import ./park { Park }
-import ./vocabulary { is_known, split_words }
+import ./vocabulary { is_known }
+import ./words { split_words }
 
 pub type Verdict =
   | lawful
@@ -75,7 +76,7 @@ pub fn Draft.is_faithful(self) -> Bool { @verdict is :lawful | :unlawful }
 // The word at which the inspector stopped reading, if one is to blame.
 pub fn Draft.stumbled_at(self) -> Int? {
   match @verdict {
-    :unreadable(:unknown_word(at)) | :unreadable(:misplaced_word(at)) => at
+    :unreadable(:unknown_word(at) | :misplaced_word(at) | :letter_list(at)) => at
     else => none
   }
 }

@@ -6,7 +6,7 @@ import ./mine/shelf
 import ./progress { Progress }
 import ./puzzle { Puzzle }
 import ./screen
-import ./vocabulary { field_text }
+import ./words { field_text }
 
 live store = storage.slot("park-of-signs", Progress {}, on.outside_change: drop_stale_drafts())
 

@@ -1,6 +1,6 @@
 import ./audience { Audience }
 import ./ban { Ban }
-import ./vocabulary { split_words }
+import ./words { split_words }
 
 const orders: List<Order> = [
   Order { audience: Audience { signs: [1] }, ban: Ban { feature: :has('e') } },

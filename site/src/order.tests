@@ -8,7 +8,7 @@ import ./model/objections { objections_to_signs, objections_to_spelling }
 import ./model/signs { Named, Speaker }
 import ./model/spelling { specimens }
 import ./model/wordings { babble, crowded_park, every_wording, in_every_inflection }
-import ./vocabulary { split_words }
+import ./words { split_words }
 
 // The sentences below are on sign 1, whose neighbors are 0 and 3.
 const park = Layout {
@@ -98,6 +98,8 @@ test "a wording that can't be read says why" {
   expect reading("Red signs must kindly avoid E") == :unknown_word(3)
   expect reading("No words over 6 letters on me") == :unknown_word(3)
   expect reading("Red signs must use E") == :misplaced_word(4)
+  expect reading("No A, E on me") == :letter_list(1)
+  expect reading("Please no A-M on me") == :letter_list(0)
   expect reading("No tenth vowel on me") == :no_such_letter
 }
 

@@ -1,4 +1,4 @@
-import ./vocabulary { split_words }
+import ./words { split_words }
 
 fn parsed(text: Str) -> Parse { parse(split_words(text)) }
 

@@ -5,7 +5,7 @@ import ./inspection { Wording, inspect, is_obedient }
 import ./park { Park }
 import ./puzzle { Puzzle }
 import ./visit { Visit }
-import ./vocabulary { split_words }
+import ./words { split_words }
 
 // Parks are known by their keys, and a sign by its park and its index.
 pub data Progress {

@@ -1,7 +1,7 @@
 // A park, with the name, weather and hints that it's presented with.
 import ./layout { Layout, Post }
 import ./park { Park }
-import ./vocabulary { split_words }
+import ./words { split_words }
 
 pub type Weather = morning | noon | autumn | dusk | night
 

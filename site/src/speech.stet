@@ -4,7 +4,7 @@ import ./ban { Ban }
 import ./draft { Draft }
 import ./objection { Objection }
 import ./order { Order, Reading }
-import ./vocabulary { Sense, has_list_mark }
+import ./vocabulary { Sense }
 
 // As in "no letter E".
 pub fn rule_text(ban: Ban) -> Text {
@@ -76,15 +76,9 @@ fn difference(said: Order, wanted: Order) -> Text {
 }
 
 fn confusion(reading: Reading, words: [Text]) -> Text {
-  if words.any(word => has_list_mark(word)) {
-    return "I don’t understand lists or ranges of letters. A sign can only name one."
-  }
-
-  if calls_sign_by_number(words) {
-    return "Those numbers are for my own use. Name signs by their paint, their ground or their neighbors."
-  }
-
   match reading {
+    :letter_list(_) => "I don’t understand lists or ranges of letters. A sign can only name one."
+    _ if calls_sign_by_number(words) => "Those numbers are for my own use. Name signs by their paint, their ground or their neighbors."
     :unknown_word(at) if is_digits(words[at]) => "Spell your numbers out, please."
     :unknown_word(at) => "{quoted(words[at])} isn’t in my phrasebook."
     :misplaced_word(at) => "I lose the thread at {quoted(words[at])}."

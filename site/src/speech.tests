@@ -6,7 +6,7 @@ import ./model/dictionary { counting, words_in }
 import ./model/inspector { meaning_of }
 import ./model/spelling { specimens }
 import ./model/wordings { babble }
-import ./vocabulary { field_text }
+import ./words { field_text }
 
 // Sign 1 of Welcome Green bans the letter E on sign 2.
 fn verdict_on(text: Str) -> Text {
@@ -192,7 +192,7 @@ test "a wording is refused as a list just when two single letters have such a ma
     draft = examine(park, 0, text)
     expect (text, verdict_on(text).contains("lists or ranges of letters")) == (text, is_list)
     if is_list {
-      expect draft.verdict is :unreadable(_)
+      expect draft.verdict is :unreadable(:letter_list(_))
       lists += 1
     } else {
       expect draft == examine(park, 0, words.join(" "))

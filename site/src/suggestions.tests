@@ -2,7 +2,7 @@ import random
 import ./model/inspector { meaning_of }
 import ./model/wordings { babble, crowded_park }
 import ./order { read_sign }
-import ./vocabulary { split_words }
+import ./words { split_words }
 
 fn offered(text: Str) -> Text {
   continuation(split_words(text)).offers.map(offer => offer.word).join(" ")

@@ -1,5 +1,5 @@
 import ./layout { Layout, Post }
-import ./vocabulary { split_words }
+import ./words { split_words }
 
 const two_signs = Layout {
   posts: [

@@ -1,5 +1,5 @@
 // Every word that the inspector knows, in rows of synonyms.
-import unicode
+import ./words { split_words }
 
 // The phrasebook keeps each row on one of these shelves.
 pub type Shelf = bossing | signs | spelling | series
@@ -96,73 +96,4 @@ pub fn is_known(word: Str) -> Bool {
   claim result == any sense: Sense { sense.has(word) }
 
   Sense.all.any(sense => sense.has(word))
-}
-
-// How many characters a field for a wording holds. No sentence is as long.
-pub const longest_wording = 240
-
-// The space at the end leaves the field ready for another word.
-pub fn field_text(words: [Text]) -> Text { words.map(word => "{word} ").join("") }
-
-const apostrophe = ascii_set("'")
-
-// The inspector pays no attention to capitals or punctuation, except that a list or a range of
-// letters stays in one piece, as "a,e" or "a-m". That's never a word of the vocabulary.
-pub fn split_words(text: Str) -> List<Text> {
-  plain = with_plain_punctuation(text)
-  var words: List<Text> = []
-  var follows_letter = false, mark = ""
-  for part in plain.split_text(" ") {
-    word = part.trim_chars(apostrophe).lower_ascii()
-    if word.is_empty() { continue }
-    if has_list_mark(word) {
-      mark = word
-      continue
-    }
-
-    is_letter = word.char_count() == 1 and word.chars.all(unicode.is_letter)
-    if follows_letter and is_letter and not mark.is_empty() {
-      words[words.size - 1].add(mark + word)
-    } else {
-      words.push(word)
-    }
-
-    (follows_letter, mark) = (is_letter, "")
-  }
-
-  words
-}
-
-// Of the words in a wording, only a list or a range of letters has one.
-pub fn has_list_mark(word: Str) -> Bool { word.chars.any(is_list_mark) }
-
-fn with_plain_punctuation(text: Str) -> Text {
-  var plain = ""
-  for c in text.chars {
-    if c is '\'' | '‘' | '’' {
-      plain.push('\'')
-    } else if is_list_mark(c) {
-      plain.add(" {c} ")
-    } else if c.is_space() or is_silent_mark(c) {
-      plain.push(' ')
-    } else if not unicode.is_default_ignorable(c) {
-      plain.push_char(c)
-    }
-  }
-
-  plain
-}
-
-// Commas and semicolons, with their wide, small, Chinese, Arabic, Armenian and Ethiopic forms, and
-// the lookalikes of a semicolon, a hyphen and a dash that Unicode files elsewhere.
-const list_marks = ",;，；﹐﹔、､﹑\u{60c}\u{61b}\u{55d}\u{1363}\u{1364}\u{37e}⁃⁓"
-
-// Pd is Unicode's category for hyphens and dashes.
-fn is_list_mark(c: Char) -> Bool {
-  unicode.category(c).label == "Pd" or list_marks.chars.any(mark => mark == c)
-}
-
-// & and / stand for "and" and "or", so a sentence could mean something else without them.
-fn is_silent_mark(c: Char) -> Bool {
-  c is not '&' | '/' and unicode.category(c).label.starts_with("P")
 }

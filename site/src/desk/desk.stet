@@ -4,7 +4,7 @@ import ../game
 import ../phrasebook/phrasebook { PhrasebookLink }
 import ../questions { ask }
 import ../speech { as_written, verdict_text }
-import ../vocabulary { split_words }
+import ../words { split_words }
 import ./brief { Brief }
 import ./editor { WordingEditor }
 import ./hint { Hint }

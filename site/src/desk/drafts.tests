@@ -3,7 +3,7 @@ import random
 import test_tabs { BrowserTab, open_tab }
 import ../catalog { puzzles }
 import ../helpers { reword, start_park_over }
-import ../vocabulary { split_words }
+import ../words { split_words }
 
 with test_tabs
 

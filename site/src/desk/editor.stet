@@ -4,7 +4,7 @@ import ../draft { Draft }
 import ../fields { TextArea }
 import ../layout { Layout }
 import ../order { Order }
-import ../vocabulary { field_text, longest_wording }
+import ../words { field_text, longest_wording }
 import ./findings { Citations, Remark }
 import ./tiles { Tiles }
 

@@ -2,7 +2,7 @@
 import codec
 import crc
 import json
-import ../vocabulary { longest_wording }
+import ../words { longest_wording }
 import ../workshop/approval { approve }
 import ../workshop/plan { Plan }
 

@@ -4,7 +4,7 @@ import ../layout { Color, Ground, Post }
 import ../model/dictionary { headword }
 import ../model/wordings { crowded_park }
 import ../order { Order, read_sign }
-import ../vocabulary { split_words }
+import ../words { split_words }
 
 fn meaning(chapter: Chapter, example: Str) -> Order? {
   sentence = match chapter {

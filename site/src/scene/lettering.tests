@@ -1,4 +1,5 @@
-import ../vocabulary { Sense, split_words }
+import ../vocabulary { Sense }
+import ../words { split_words }
 
 const known_words: List<Text> = Sense.all.flat_map(sense => sense.members())
 

@@ -4,7 +4,7 @@ import unicode
 import ../inspection { Wording }
 import ../layout { Color, Ground, Layout, Post }
 import ../puzzle { Weather }
-import ../vocabulary { split_words }
+import ../words { split_words }
 
 const fewest_signs = 2
 
