@@ -5,17 +5,17 @@ import ./layout { Layout }
 import ./objection { Objection, find_objection, find_stray_quantifier }
 import ./parser { Token, parse }
 import ./vocabulary { is_known }
-import ./words { is_letter_list }
+import ./words { has_letter_list }
 
 pub data Order { audience: Audience, ban: Ban }
 
-// `at` is the index of the word that's to blame.
+// `at` is the index of the first word that doesn't fit.
 pub type Reading =
   | understood(Order)
   | unknown_word(at: Int)
   | misplaced_word(at: Int)
-  // There's a list or a range of letters, at that word or after it. It's no Objection, since those
-  // are to sentences whose words are all in the vocabulary.
+  // The wording has a list or a range of letters, though an earlier word may have stopped the
+  // reading. An Objection is only for a sentence whose words are all in the vocabulary.
   | letter_list(at: Int)
   | unfinished
   | no_such_letter
@@ -27,7 +27,7 @@ pub fn read_sign(layout: Layout, sign: Int, words: [Text]) -> Reading {
     :understood(_) | :no_such_letter | :misleading(_) => every word in words { is_known(word) }
     :unknown_word(at) => 0 <= at < words.size and not is_known(words[at])
     :misplaced_word(at) => 0 <= at < words.size and is_known(words[at])
-    :letter_list(at) => 0 <= at < words.size and any word in words[at..] { is_letter_list(word) }
+    :letter_list(at) => 0 <= at < words.size and has_letter_list(words)
     :unfinished => true
   }
 
@@ -36,7 +36,7 @@ pub fn read_sign(layout: Layout, sign: Int, words: [Text]) -> Reading {
   parsed = parse(words)
   if parsed.sentences.first() is some(sentence) { return interpret(sentence, layout, sign) }
   if parsed.fitted == words.size { return :unfinished }
-  if words[parsed.fitted..].any(word => is_letter_list(word)) { return :letter_list(parsed.fitted) }
+  if has_letter_list(words) { return :letter_list(parsed.fitted) }
   if not is_known(words[parsed.fitted]) { return :unknown_word(parsed.fitted) }
   if find_stray_quantifier(words, parsed.fitted) is some(objection) {
     return :misleading(objection)

@@ -11,8 +11,8 @@ pub fn field_text(words: [Text]) -> Text { words.map(word => "{word} ").join("")
 // letters stays in one piece, as "a,e" or "a-m". That's never a word of the vocabulary.
 pub fn split_words(text: Str) -> List<Text> { join_letter_lists(split_pieces(text)) }
 
-// Of the words that `split_words` gives, no other has a list mark in it.
-pub fn is_letter_list(word: Str) -> Bool { word.chars.any(is_list_mark) }
+// Of the words that `split_words` gives, only a list or a range of letters has a list mark in it.
+pub fn has_letter_list(words: [Text]) -> Bool { words.any(word => word.chars.any(is_list_mark)) }
 
 // A word with no punctuation round it, and the last list mark since the word before.
 data Piece { list_mark: Char?, word: Text }
