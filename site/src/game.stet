@@ -17,8 +17,9 @@ var place: (Text, Int) = (@store.value.last_park, 0)
 // another tab can't overwrite it.
 var drafts = Map<(Text, Int), Text>()
 
-// A draft is saved at every keystroke, and that needn't have all the parks inspected again.
-live signs = Progress { wordings: @store.value.wordings }
+// Just the progress that's on the signs. A draft is saved at every keystroke, and that needn't have
+// all the parks inspected again.
+live hung_progress = Progress { wordings: @store.value.wordings }
 
 // One of My parks may be removed, or stop being approved, while it's being played.
 pub live puzzle = find_puzzle(@place.0) else puzzles[0]
@@ -30,27 +31,27 @@ pub live sign = if @place.0 == @puzzle.key and @place.1 < @puzzle.park.size() {
 }
 
 // The park's index among the eleven, or else its entry in My parks.
-pub live park = puzzles.find_where(it => it.key == @puzzle.key)
+pub live park_index = puzzles.find_where(it => it.key == @puzzle.key)
 pub live entry = shelf.find(@puzzle.key)
 
-pub live visit = @signs.visit(@puzzle)
+pub live visit = @hung_progress.visit(@puzzle)
 
 pub live text: Text = @drafts.get((@puzzle.key, @sign))
   else @store.value.draft(@puzzle, @sign)
-  else @store.value.came_down(@puzzle, @sign)
+  else @store.value.refused_on_desk(@puzzle, @sign)
   else field_text(@visit.hung[@sign])
 
 pub live draft = examine(@puzzle.park, @sign, @text)
-pub live solution = @store.value.solution(@puzzle, @sign)
-pub live refused = @store.value.refused(@puzzle, @sign)
+pub live last_lawful = @store.value.last_lawful(@puzzle, @sign)
+pub live refused_wordings = @store.value.refused_wordings(@puzzle, @sign)
 pub live open_parks = puzzles.map(it => is_open(it))
 
 // The next sign that still has tape on it, and the next park that's still shut.
 pub live next_sign =
   after(@sign, @visit.hung.size).first_where(it => not @visit.violations(it).is_empty())
 
-pub live next_park: Int? = if @park is some(park) {
-  after(park, puzzles.size).first_where(it => not @open_parks[it])
+pub live next_park_index: Int? = if @park_index is some(index) {
+  after(index, puzzles.size).first_where(it => not @open_parks[it])
 } else {
   none
 }
@@ -60,7 +61,7 @@ fn after(start: Int, count: Int) -> List<Int> {
   List.filled_by(count - 1, step => (start + step + 1) % count)
 }
 
-pub fn is_open(one: Puzzle) -> Bool { @signs.visit(one).are_gates_open() }
+pub fn is_open(one: Puzzle) -> Bool { @hung_progress.visit(one).are_gates_open() }
 
 fn find_puzzle(key: Text) -> Puzzle? {
   puzzles.first_where(it => it.key == key) else shelf.find(key)?.puzzle
@@ -82,7 +83,7 @@ pub fn write(new_text: Str) {
 
 pub fn write_words(words: [Text]) { write(field_text(words)) }
 
-pub fn discard_draft() {
+pub fn clear_desk() {
   (here, chosen) = (@puzzle, @sign)
   _ = @drafts.swap_remove((here.key, chosen))
   @store.change(it => it.clear_desk(here, chosen))

@@ -48,7 +48,7 @@ test "rewording one sign doesn't erase a saved wording of another that can't be 
   expect (tab.stored(:local, progress_key) else "").contains("no e on cherry signs")
 }
 
-test "a saved draft or solution that cheats isn't taken at its word" {
+test "a saved draft or lawful wording that cheats isn't taken at its word" {
   tab = open_with_progress(
     `{"drafts": [[["Welcome Green", 0], "No E on red signs"], [["Welcome Green", 1], "Ban"]],`
       + `"taken_down": [[["Welcome Green", 0], "No letter E on red signs"]]}`

@@ -7,7 +7,7 @@ type SignIndex = Int where 0 <= it < 3
 type Attempt = passed | original | nonsense
 type Step = hang(ParkIndex, SignIndex, Attempt) | forget(ParkIndex) | reload
 
-test "every sign keeps its last faithful wording and its solution, until its park is started over" (
+test "every sign keeps its last faithful and last lawful wordings, until its park is started over" (
   steps: List<Step>,
 ) {
   var progress = Progress {}
@@ -39,7 +39,7 @@ test "every sign keeps its last faithful wording and its solution, until its par
 
   for at, puzzle in puzzles[..2] {
     for sign, passed in puzzle.park.passed {
-      expect progress.solution(puzzle, sign)
+      expect progress.last_lawful(puzzle, sign)
         == if solved.has((at, sign)) { some(passed) } else { none }
     }
   }

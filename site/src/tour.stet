@@ -6,18 +6,18 @@ import ./screen
 
 pub view ParkList() {
   <nav aria-label="Parks">
-    for park, puzzle in puzzles key park {
-      is_open = game.open_parks[park]
+    for index, puzzle in puzzles key index {
+      is_open = game.open_parks[index]
       <button
         class="plain"
         class.open={is_open}
         aria-label={puzzle.name}
         aria-description={if is_open { "Open" } else { "Closed" }}
-        aria-current={if screen.current == :park and park == game.park { "true" }}
+        aria-current={if screen.current == :park and index == game.park_index { "true" }}
         data-tip={if is_open { "{puzzle.name} (open)" } else { puzzle.name }}
         on.click={game.enter_park(puzzle.key)}
       >
-        "{park + 1}"
+        "{index + 1}"
       </button>
     }
   </nav>
@@ -42,7 +42,7 @@ pub view ParkList() {
 }
 
 pub view Opening() {
-  live is_the_end = game.park is not none and game.next_park is none
+  live is_the_end = game.park_index is not none and game.next_park_index is none
 
   <section id="opening">
     <div role="status">
@@ -54,7 +54,7 @@ pub view Opening() {
         <a href="#certificate">"Read your certificate"</a>
       </p>
     </div>
-    if game.next_park is some(next) {
+    if game.next_park_index is some(next) {
       <button on.click={go_to(puzzles[next].key)}>
         "Next park" <Icon name={icons.arrow_right}/>
       </button>

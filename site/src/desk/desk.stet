@@ -47,13 +47,13 @@ view Actions() {
     </button>
     <PhrasebookLink/>
     if not game.draft.is_faithful() {
-      <button class="ghost small" on.click={game.discard_draft()}>
+      <button class="ghost small" on.click={game.clear_desk()}>
         <Icon name={icons.undo_2}/>
         "Back to what’s on the sign"
       </button>
     }
-    if game.solution is some(solution) and solution != game.visit.hung[game.sign] {
-      <button class="ghost small" on.click={game.write_words(solution)}>
+    if game.last_lawful is some(words) and words != game.visit.hung[game.sign] {
+      <button class="ghost small" on.click={game.write_words(words)}>
         <Icon name={icons.undo_2}/>
         "Back to my lawful wording"
       </button>
@@ -72,7 +72,8 @@ view Actions() {
 
 // Saved wordings that can't go up any more, unless they're in the field already.
 view Refused() {
-  live wordings = game.refused.map(text => split_words(text)).filter(it => it != game.draft.words)
+  live wordings =
+    game.refused_wordings.map(text => split_words(text)).filter(it => it != game.draft.words)
 
   if not @wordings.is_empty() {
     <div id="refused">

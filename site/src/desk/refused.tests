@@ -28,11 +28,11 @@ const taped = "no letter e on red signs"
 test "whatever is saved for a sign, each refused wording is on the desk, and never as lawful" {
   set_time_limit(120s)
   wording = each<Text>("", lawful, taped, refused)
-  taken_down = each<Text>("", lawful, refused, "no e on rosy signs")
+  earlier = each<Text>("", lawful, refused, "no e on rosy signs")
   draft = each<Text?>(none, "", "ban e")
   var parts: List<Text> = [
     `"wordings": {"Welcome Green": ["` + wording + `"]}`,
-    `"taken_down": [[["Welcome Green", 0], "` + taken_down + `"]]`,
+    `"taken_down": [[["Welcome Green", 0], "` + earlier + `"]]`,
   ]
   if draft is some(text) {
     parts.push(`"drafts": [[["Welcome Green", 0], "` + text + `"]]`)
@@ -43,9 +43,9 @@ test "whatever is saved for a sign, each refused wording is on the desk, and nev
   expect on_board(tab, 1) == if is_up { wording.upper_ascii() } else { original }
   in_field = draft else if wording.is_empty() { original.lower_ascii() } else { wording }
   expect tab.value("Wording").trim() == in_field
-  expect tab.is_visible("Back to my lawful wording") == (taken_down == lawful and wording != lawful)
+  expect tab.is_visible("Back to my lawful wording") == (earlier == lawful and wording != lawful)
 
-  others = [wording, taken_down].filter(text => not ["", lawful, taped, in_field].has(text))
+  others = [wording, earlier].filter(text => not ["", lawful, taped, in_field].has(text))
   expect tab.texts(css("#refused button")) == Set.of(others).keys().map(text => text.upper_ascii())
 }
 
