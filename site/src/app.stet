@@ -16,7 +16,7 @@ import ./screen
 import ./tour { Opening, ParkList }
 import ./workshop/bench
 import ./workshop/plan { Plan }
-import ./workshop/workshop { Approval, ClearPlan, Grounds, Preview, SignBench }
+import ./workshop/workshop { Approval, ClearPlan, PlanOverview, Preview, SignBench }
 
 with Copier = BrowserCopier {}
 
@@ -123,7 +123,7 @@ view WorkshopScreen() {
         "Build a park of your own. Give each sign an original wording for the player to meet, and a passed wording that shows it can be made lawful."
       </p>
     </hgroup>
-    <div class="picture"><Grounds/><Preview frame={@frame}/></div>
+    <div class="picture"><PlanOverview/><Preview frame={@frame}/></div>
     <div class="side">
       <SignBench/>
       <footer><PhrasebookLink/><ClearPlan/></footer>

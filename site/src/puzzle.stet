@@ -15,16 +15,17 @@ pub data Puzzle {
   hints: List<Text>,
 }
 
-pub data SignPlan { post: Post, original: Text, passed: Text, hint: Text }
+// A sign of one of the eleven, as it's written in parks/.
+pub data PuzzleSign { post: Post, original: Text, passed: Text, hint: Text }
 
-// Plans number their signs from 1, as the page does. Puzzles are constants, so a plan that the
+// `paths` numbers the signs from 1, as the page does. The eleven are constants, so one that the
 // inspector refuses stops the build.
 pub fn build(
   name: Str,
   welcome: Str,
   weather: Weather,
   paths: [(Int, Int)],
-  signs: [SignPlan],
+  signs: [PuzzleSign],
 ) -> Puzzle {
   layout = Layout {
     posts: signs.map(sign => sign.post),

@@ -1,4 +1,4 @@
-// The landscape, and the paths and plots that sentences can refer to.
+// The landscape, and the paths and grounds that sentences can refer to.
 import random
 import ../layout { Ground }
 import ./geometry { Frame, Point }
@@ -46,7 +46,7 @@ view Tree(at: Point, size: F64) {
   </g>
 }
 
-// A path bends, so that it meets each plot from the side and not from behind the board.
+// A path bends, so that it meets each patch of ground from the side and not from behind the board.
 pub view Footpath(from: Point, to: Point) {
   bend = (to.x - from.x) * 0.6
   curve = "M{from.pair()}C{from.plus(bend, 0.0).pair()} {to.plus(-bend, 0.0).pair()} {to.pair()}"
@@ -59,7 +59,7 @@ pub view Footpath(from: Point, to: Point) {
 }
 
 // The ground that a sign stands in.
-pub view Plot(ground: Ground, at: Point) {
+pub view GroundPatch(ground: Ground, at: Point) {
   <g class="plot plot-{ground.name}" transform="translate({at.plus(0.0, 4.0).pair()})">
     <ellipse class="rim" rx="104" ry="33"/>
     match ground {

@@ -5,7 +5,7 @@ import ./board { Board, Writing }
 import ./faces { Face }
 import ./gates { Gates, Visitors }
 import ./geometry { Frame }
-import ./grounds { Backdrop, Footpath, Plot }
+import ./grounds { Backdrop, Footpath, GroundPatch }
 import ./inspector { Inspector }
 import ./ribbons { Ribbons }
 
@@ -33,7 +33,9 @@ pub view Scene(
       for at, (a, b) in layout.paths key at {
         <Footpath from={frame.foot(@posts[a])} to={frame.foot(@posts[b])}/>
       }
-      for sign, post in @posts key sign { <Plot ground={post.ground} at={frame.foot(post)}/> }
+      for sign, post in @posts key sign {
+        <GroundPatch ground={post.ground} at={frame.foot(post)}/>
+      }
     </g>
     // Only the chosen sign's ribbons run in front of the boards, or there'd be too many to follow.
     for sign in 0..@posts.size if sign != selected {

@@ -2,8 +2,8 @@
 small { color: var(--muted-foreground); font-size: 0.85rem }
 .name, select { width: 100%; min-width: 0 }
 
-#grounds { grid-template-columns: repeat(auto-fit, minmax(min(17rem, 100%), 1fr)); gap: 1rem 2rem; margin-bottom: 0.7rem; --gap: 0.5rem }
-#grounds small { display: block; margin-top: 0.4rem }
+#overview { grid-template-columns: repeat(auto-fit, minmax(min(17rem, 100%), 1fr)); gap: 1rem 2rem; margin-bottom: 0.7rem; --gap: 0.5rem }
+#overview small { display: block; margin-top: 0.4rem }
 
 #bench { grid-template-columns: minmax(0, 1fr) }
 header { display: flex; flex-wrap: wrap; align-items: center; justify-content: space-between; gap: 0.3rem }

@@ -17,8 +17,9 @@ import ./plan { Version }
 import ./site_map { SiteMap }
 import ./wordings { WordingField }
 
-pub view Grounds() {
-  <section id="grounds" class="sheet" aria-label="The plan">
+// What concerns the whole plan: its name, its weather, and the map of its signs and paths.
+pub view PlanOverview() {
+  <section id="overview" class="sheet" aria-label="The plan">
     <div class="stack">
       <label>
         "Name"
