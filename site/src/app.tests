@@ -63,6 +63,25 @@ test "a wording that changes the order stays on the desk, even while another sig
   expect tab.value("Wording") == "adjacent signs must never use the letter e "
 }
 
+test "README's example opens the gates of Welcome Green" {
+  tab = open_tab("/")
+  expect tab.texts(css("#park-name")) == ["Welcome Green"]
+  for at, (original, reworded) in [
+    ("ADJACENT SIGNS MUST NEVER USE THE LETTER E", "NO E ON RED SIGNS"),
+    ("PROHIBIT LENGTHY WORDS ON EVERY SIGN", "BAN LONG WORDS ON ANY SIGN"),
+    (
+      "PLACARDS THAT MENTION SIGNS MUST NOT USE DOUBLE LETTERS",
+      "NO TWIN RUNES ON SIGNS ABOUT SIGNS",
+    ),
+  ] {
+    expect on_board(tab, at + 1) == original and gates(tab) == "CLOSED"
+    reword(tab, at + 1, reworded)
+    expect tab.has_text(css("#verdict"), "Lawful!")
+  }
+
+  expect tab.is_visible("The gates are open!") and gates(tab) == "OPEN"
+}
+
 test "the gates open only while every sign is lawful" {
   tab = open_tab("/")
   reword(tab, 1, "No E on red signs")
