@@ -17,7 +17,7 @@ pub view WordingField(version: Version) {
       draft={bench.findings.draft(bench.sign, version)}
       remark={wording_remark(bench.findings, bench.sign, version)}
       caption={caption_of(version)}
-      id_suffix={"{id_suffix_of(version)}"}
+      id_suffix={id_suffix_of(version)}
       on.write={bench.change(:write(@planned.plot, version, value))}
     />
   </div>
